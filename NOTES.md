@@ -1,0 +1,23 @@
+# Notes
+
+## Open questions
+- **Does an offset put a crew ahead or behind?** Ahead: a crew with offset 7 works day 8 of the
+  cycle on the start date. An office that means "starts 7 days later" writes -7.
+- **Does a rest day end a run of work if a night shift spills into it?** Yes, any R ends a run. The
+  hours that spill over do count against the minutes of rest.
+- **Are `E R` and `(E R)x2` the same rotation?** Yes, since they give the same calendars.
+- **Should rest allow for the clocks changing?** It doesn't. The spec names no time zone, so every
+  day has 1,440 minutes, and a rest over the spring change is really an hour shorter than reported.
+- **How long may a cycle be?** The spec sets no limit, but a few characters can ask for more days
+  than memory holds. A cycle is refused if it's longer than the whole calendar, the years 0 to 9999.
+
+## Rules that must always hold
+1. A pattern expands to exactly the days that I wrote, or I'm told where it's wrong.
+2. Every rest under our limit is reported, and no other. It's counted in minutes from when the shift
+   really ends, even after midnight, and across the join from the cycle's end to its beginning.
+3. Every run of work over our limit is reported at its full length, and no other, even if it crosses
+   the join or never ends.
+4. Moving to the standard pattern changes nobody's calendar, on any day.
+5. Two patterns are called the same exactly when one is the other from some starting point, and
+   exactly then they have the same standard pattern.
+6. The counts agree with the calendars: each day, every crew is counted once, on its own shift.
