@@ -1,0 +1,3 @@
+# rota
+
+Expands, checks and compares the repeating shift patterns of train crews.

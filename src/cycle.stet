@@ -1,0 +1,19 @@
+// A cycle of duties, which repeats forever in both directions. Days are counted from 0 in the code,
+// and from 1 in what's printed.
+
+// The days in the years 0 to 9999. A longer cycle couldn't come round once in any calendar.
+pub const max_days = 3_652_425
+
+pub table Duty | letter: Ascii {
+  early        | 'E'
+  late         | 'L'
+  night        | 'N'
+  rest         | 'R'
+}
+
+pub fn Duty.symbol(self) -> Text { "{Char(@letter)}" }
+
+pub data Cycle { days: List<Duty> } where 1 <= days.size <= max_days
+
+// Returns a letter for each day, as in "E E L R".
+pub fn Cycle.spelled_out(self) -> Text { @days.map(duty => duty.symbol()).join(" ") }

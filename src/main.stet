@@ -1,0 +1,42 @@
+// The command line. Only this module reads files and prints.
+import cli
+import io
+import system
+import ./cycle { Cycle }
+import ./pattern
+
+// Expands, checks and compares crew rotations, such as "(2E 2L 2N 4R)x3 5E 2R".
+type Command =
+  | expand(pattern: Text)  // print each day of a pattern's cycle
+
+Command is cli.Cli
+
+// Input that can't be used, with the message for the user.
+type BadInput { message: Text }
+
+const exit_ok: u8 = 0
+const exit_trouble: u8 = 2
+
+fn read_pattern(text: Str, label: Str = "pattern") -> Cycle {
+  pattern.parse(text) catch e {
+    fail BadInput { message: "{label}, character {text[..e.offset].char_count() + 1}: {e.message}" }
+  }
+}
+
+fn expand(text: Str) -> u8 {
+  Console.print(read_pattern(text).spelled_out())
+  exit_ok
+}
+
+fn run(command: Command) -> u8 {
+  match command {
+    :expand(text) => expand(text)
+  }
+}
+
+fn main() -> u8 {
+  command = cli.read<Command>("rota") catch e { return cli.report(e) }
+  run(command) catch e {
+    io.report(exit_trouble, "rota: {system.unquoted_line(e.message)}")
+  }
+}

@@ -1,0 +1,27 @@
+// These tests run the real main on a simulated machine.
+import server/scenarios { CommandResult, run_command }
+
+fn with_tool(scene: fn()) { scenarios.run(main, autostart: false, scene) }
+
+fn printed(lines: Str, exit_code: u8 = 0) -> CommandResult {
+  CommandResult { exit_code, stdout: "{lines}\n" }
+}
+
+fn refused(message: Str) -> CommandResult {
+  CommandResult { exit_code: 2, stderr: "rota: {message}\n" }
+}
+
+test "expand prints each day, or says where the pattern is wrong" with scenarios {
+  with_tool(() => {
+    expect run_command("expand '(2E N)x2 R'") == printed("E E N E E N R")
+    expect run_command("expand '2E 2D'") == refused("pattern, character 5: expected E, L, N or R")
+  })
+}
+
+test "there is help, and a wrong command line exits with 2" with scenarios {
+  with_tool(() => {
+    expect run_command("--help").stdout.contains("usage")
+    expect run_command("").exit_code == 2
+    expect run_command("expand 2E 2R").exit_code == 2
+  })
+}
