@@ -17,3 +17,12 @@ pub data Cycle { days: List<Duty> } where 1 <= days.size <= max_days
 
 // Returns a letter for each day, as in "E E L R".
 pub fn Cycle.spelled_out(self) -> Text { @days.map(duty => duty.symbol()).join(" ") }
+
+// The duty on any day, however far it is before or after the cycle's first.
+pub spec fn duty_at(cycle: Cycle, day: Int) -> Duty { cycle.days[day.floor_mod(cycle.days.size)] }
+
+pub fn Cycle.duty_on(self, day: Int) -> Duty {
+  claim result == duty_at(self, day)
+
+  @days[day.floor_mod(@days.size)]
+}

@@ -4,10 +4,12 @@ import io
 import system
 import ./cycle { Cycle }
 import ./pattern
+import ./rotation
 
 // Expands, checks and compares crew rotations, such as "(2E 2L 2N 4R)x3 5E 2R".
 type Command =
-  | expand(pattern: Text)  // print each day of a pattern's cycle
+  | expand(pattern: Text)            // print each day of a pattern's cycle
+  | same(first: Text, second: Text)  // say whether two patterns are the same rotation
 
 Command is cli.Cli
 
@@ -15,6 +17,7 @@ Command is cli.Cli
 type BadInput { message: Text }
 
 const exit_ok: u8 = 0
+const exit_no: u8 = 1
 const exit_trouble: u8 = 2
 
 fn read_pattern(text: Str, label: Str = "pattern") -> Cycle {
@@ -28,9 +31,22 @@ fn expand(text: Str) -> u8 {
   exit_ok
 }
 
+fn compare(first_text: Str, second_text: Str) -> u8 {
+  first = read_pattern(first_text, "first pattern")
+  second = read_pattern(second_text, "second pattern")
+  skipped = rotation.find_start(first, second) else {
+    Console.print("Different rotations.")
+    return exit_no
+  }
+
+  Console.print("The same rotation: the second starts on day {skipped + 1} of the first.")
+  exit_ok
+}
+
 fn run(command: Command) -> u8 {
   match command {
     :expand(text) => expand(text)
+    :same(first, second) => compare(first, second)
   }
 }
 

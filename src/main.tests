@@ -25,3 +25,13 @@ test "there is help, and a wrong command line exits with 2" with scenarios {
     expect run_command("expand 2E 2R").exit_code == 2
   })
 }
+
+test "same exits with 0 for one rotation, and 1 for two" with scenarios {
+  with_tool(() => {
+    expect run_command("same '2E 2L 4R' 'L 4R 2E L'")
+      == printed("The same rotation: the second starts on day 4 of the first.")
+    expect run_command("same ELR LER") == printed("Different rotations.", exit_code: 1)
+    expect run_command("same E ''")
+      == refused("second pattern, character 1: the pattern has no days")
+  })
+}

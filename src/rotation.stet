@@ -1,0 +1,96 @@
+// Recognizes one rotation, wherever it starts and however many times it's written out.
+import ./cycle { Cycle, Duty, duty_at }
+
+part proofs/rotation
+
+// Any day at all, past or future, with no limit on its number.
+pub spec data AnyDay { number: Int }
+
+// Whether following `second` from its start is following `first` with `skipped` days left out.
+pub spec fn is_shifted(first: Cycle, second: Cycle, skipped: Int) -> Bool {
+  every day: AnyDay { agree_on(day, first, second, skipped) }
+}
+
+pub spec fn agree_on(day: AnyDay, first: Cycle, second: Cycle, skipped: Int) -> Bool {
+  duty_at(second, day.number) == duty_at(first, day.number + skipped)
+}
+
+// Returns how many days into `first` the pattern `second` starts, or none if the rotations differ.
+pub fn find_start(first: Cycle, second: Cycle) -> Int? {
+  claim if result is some(skipped) { is_shifted(first, second, skipped) }
+  claim if result is none {
+    every skipped: Int { not is_shifted(first, second, skipped) }
+  }
+
+  a = without_repeats(first)
+  b = without_repeats(second)
+  prove every skipped: Int {
+    is_shifted(first, second, skipped) == is_shifted(a, b, skipped)
+  } by {
+    same_calendars_shift_alike(first, a, second, b, skipped)
+  }
+
+  prove every skipped: Int {
+    if is_shifted(a, b, skipped) {
+      a.days.size == b.days.size and is_shifted(a, b, skipped.floor_mod(a.days.size))
+    }
+  } by {
+    shortest_cycles_match(a, b, skipped)
+  }
+
+  if a.days.size != b.days.size { return none }
+  find_shift(a, b, least: 0)
+}
+
+spec fn has_no_repeats(cycle: Cycle) -> Bool {
+  every skipped in 1..cycle.days.size { not is_shifted(cycle, cycle, skipped) }
+}
+
+// Returns the shortest cycle that gives the same calendar, such as E R for E R E R.
+fn without_repeats(cycle: Cycle) -> Cycle {
+  claim is_shifted(cycle, result, 0)
+  claim has_no_repeats(result)
+
+  period = find_shift(cycle, cycle, least: 1) else panic("a cycle repeats after its own length")
+  shortest = Cycle { days: cycle.days[..period] }
+  proof one_period_is_enough(cycle, shortest)
+  prove every skipped in 1..period { not is_shifted(shortest, shortest, skipped) } by {
+    same_calendars_shift_alike(cycle, shortest, cycle, shortest, skipped)
+  }
+
+  shortest
+}
+
+// Returns the smallest shift from `least` on that turns one cycle into another of the same length.
+// It looks for the second's letters in two copies of the first's, which takes linear time.
+fn find_shift(first: Cycle, second: Cycle, least: Size) -> Int? {
+  require least <= first.days.size, first.days.size == second.days.size
+  claim if result is some(skipped) {
+    least <= skipped <= first.days.size and is_shifted(first, second, skipped)
+  }
+
+  claim every skipped in least..(result else first.days.size) {
+    not is_shifted(first, second, skipped)
+  }
+
+  searched = letters(first.days[least..] + first.days)
+  wanted = letters(second.days)
+  prove every skipped in least..=first.days.size {
+    is_shifted(first, second, skipped) == appears_at(searched, wanted, skipped - least)
+  } by {
+    search_finds_shifts(first, second, searched, wanted, least, skipped)
+  }
+
+  found = try searched.find_bytes(wanted)
+  least + found
+}
+
+fn letters(days: [Duty]) -> List<u8> {
+  claim spells(result, days)
+
+  days.map(duty => u8(duty.letter))
+}
+
+spec fn spells(text: [u8], days: [Duty]) -> Bool {
+  text.size == days.size and every at in 0..days.size { text[at] == days[at].letter }
+}

@@ -1,0 +1,16 @@
+// Inputs that several modules' tests share.
+import ./cycle { Cycle, Duty }
+
+// Returns every cycle of 1 to `longest` days.
+pub fn all_cycles(longest: Int) -> List<Cycle> {
+  var cycles = List<Cycle>()
+  for size in 1..=longest {
+    for number in 0..Int(4).pow(size) {
+      cycles.push(Cycle {
+        days: List.filled_by(size, day => Duty.all[number / Int(4).pow(day) % 4]),
+      })
+    }
+  }
+
+  cycles
+}
