@@ -2,6 +2,7 @@
 import cli
 import io
 import system
+import ./compact
 import ./cycle { Cycle }
 import ./pattern
 import ./rotation
@@ -10,6 +11,7 @@ import ./rotation
 type Command =
   | expand(pattern: Text)            // print each day of a pattern's cycle
   | same(first: Text, second: Text)  // say whether two patterns are the same rotation
+  | standard(pattern: Text)          // print the standard way to write a pattern
 
 Command is cli.Cli
 
@@ -43,10 +45,18 @@ fn compare(first_text: Str, second_text: Str) -> u8 {
   exit_ok
 }
 
+fn print_standard(text: Str) -> u8 {
+  standard = rotation.standardize(read_pattern(text))
+  Console.print(compact.write(standard.cycle))
+  Console.print("It starts on day {standard.skipped + 1} of the given pattern.")
+  exit_ok
+}
+
 fn run(command: Command) -> u8 {
   match command {
     :expand(text) => expand(text)
     :same(first, second) => compare(first, second)
+    :standard(text) => print_standard(text)
   }
 }
 

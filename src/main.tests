@@ -35,3 +35,12 @@ test "same exits with 0 for one rotation, and 1 for two" with scenarios {
       == refused("second pattern, character 1: the pattern has no days")
   })
 }
+
+test "standard prints the pattern, and where it starts" with scenarios {
+  with_tool(() => {
+    expect run_command("standard '(2E 2L 2N 4R)x3 5E 2R'")
+      == printed("5E 2R (2E 2L 2N 4R)x3\nIt starts on day 31 of the given pattern.")
+    expect run_command("standard REEREE")
+      == printed("2E R\nIt starts on day 2 of the given pattern.")
+  })
+}

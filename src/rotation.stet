@@ -42,6 +42,54 @@ pub fn find_start(first: Cycle, second: Cycle) -> Int? {
   find_shift(a, b, least: 0)
 }
 
+// A rotation in its standard form, and how many days into the original cycle that starts.
+pub data Standard { cycle: Cycle, skipped: Size }
+
+// Returns the rotation written out once, from the day that puts it first in alphabetical order.
+pub fn standardize(cycle: Cycle) -> Standard {
+  claim is_shifted(cycle, result.cycle, result.skipped)
+
+  shortest = without_repeats(cycle)
+  skipped = alphabetical_start(shortest)
+  turned = starting_at(shortest, skipped)
+  proof shifts_add(cycle, shortest, turned, 0, skipped)
+  Standard { cycle: turned, skipped }
+}
+
+// Compares two candidates day by day. If one loses after `matched` equal days, so does every start
+// within those days, so it can jump past them all. That keeps the time linear.
+fn alphabetical_start(cycle: Cycle) -> Size {
+  size = cycle.days.size
+  var best = 0, rival = 1, matched = 0
+  while rival < size and matched < size {
+    ours = cycle.duty_on(best + matched).letter
+    theirs = cycle.duty_on(rival + matched).letter
+    if ours == theirs {
+      matched += 1
+    } else if ours < theirs {
+      rival += matched + 1
+      matched = 0
+    } else {
+      best = max(best + matched + 1, rival)
+      rival = best + 1
+      matched = 0
+    }
+  }
+
+  best
+}
+
+fn starting_at(cycle: Cycle, skipped: Size) -> Cycle {
+  claim is_shifted(cycle, result, skipped)
+
+  turned = Cycle { days: List.filled_by(cycle.days.size, day => cycle.duty_on(day + skipped)) }
+  prove every day: AnyDay { agree_on(day, cycle, turned, skipped) } by {
+    turns_are_ignored(cycle, day.number, skipped)
+  }
+
+  turned
+}
+
 spec fn has_no_repeats(cycle: Cycle) -> Bool {
   every skipped in 1..cycle.days.size { not is_shifted(cycle, cycle, skipped) }
 }

@@ -32,3 +32,23 @@ test "every pair of short cycles compares as their calendars do" {
     }
   }
 }
+
+test "the standard form is the shortest cycle, from its alphabetically first day" {
+  for cycle in all_cycles(7) {
+    word = cycle.days.map(duty => duty.symbol()).join("")
+    turns = List.filled_by(word.size, day => "{word[day..]}{word[..day]}")
+    first = turns.sorted()[0]
+    period = Set.of(turns).size
+
+    standard = standardize(cycle)
+    expect standard.cycle.spelled_out().replace(" ", "") == first[..period]
+    expect turns.find(first) == standard.skipped
+  }
+}
+
+test "a rotation has one standard form, however it's written" (others: List<Duty>, cut: u16) {
+  days = others + [Duty.night]
+  at = Int(cut) % days.size
+  rewritten = Cycle { days: days[at..] + days + days[..at] }
+  expect standardize(rewritten).cycle == standardize(Cycle { days }).cycle
+}
