@@ -2,18 +2,33 @@
 import cli
 import io
 import system
+import time { Date }
+import unicode
+import ./calendar { Period }
 import ./compact
 import ./cycle { Cycle }
 import ./pattern
+import ./roster { Crew, Roster }
+import ./roster_file
 import ./rotation
 
 // Expands, checks and compares crew rotations, such as "(2E 2L 2N 4R)x3 5E 2R".
 type Command =
-  | expand(pattern: Text)            // print each day of a pattern's cycle
+  | expand(pattern: Text)  // print each day of a pattern's cycle
   | same(first: Text, second: Text)  // say whether two patterns are the same rotation
-  | standard(pattern: Text)          // print the standard way to write a pattern
+  | standard(pattern: Text)  // print the standard way to write a pattern
+  | calendar(roster: cli.FileOrDash, CalendarOptions)  // print each crew's duty, date by date
+
+type DayCount = Int where it >= 1
+
+data CalendarOptions {
+  from: Date?,      // the first date, if not the roster's start
+  days: DayCount?,  // how many days, if not one cycle
+  crew: Text?,      // show only this crew
+}
 
 Command is cli.Cli
+CalendarOptions is cli.Cli { from as "--from DATE", crew as "--crew NAME" }
 
 // Input that can't be used, with the message for the user.
 type BadInput { message: Text }
@@ -26,6 +41,35 @@ fn read_pattern(text: Str, label: Str = "pattern") -> Cycle {
   pattern.parse(text) catch e {
     fail BadInput { message: "{label}, character {text[..e.offset].char_count() + 1}: {e.message}" }
   }
+}
+
+fn bad_file(file: cli.FileOrDash, problem: Str) -> BadInput {
+  BadInput { message: "{file.text()}: {problem}" }
+}
+
+fn read_source(file: cli.FileOrDash) -> Text {
+  bytes = io.reader_or_stdin(file.path()).read_all() catch e {
+    fail BadInput { message: "{e.unquoted()}" }
+  }
+
+  bytes.into_text() else fail bad_file(file, "this isn't UTF-8 text")
+}
+
+fn read_roster(file: cli.FileOrDash) -> Roster {
+  source = read_source(file)
+  roster_file.parse(source) catch e { fail bad_file(file, e.message) }
+}
+
+fn choose_crews(roster: Roster, name: Text?) -> List<Crew> {
+  wanted = name else return roster.crews
+  crew = roster.crews.first_where(each => unicode.name_key(each.name) == unicode.name_key(wanted))
+    else fail BadInput { message: "the roster has no crew named {wanted}" }
+  [crew]
+}
+
+fn choose_period(roster: Roster, from: Date?, days: DayCount?) -> Period {
+  Period.lasting(from else roster.start, days else roster.cycle.days.size)
+    else fail BadInput { message: "the dates would run past the year 9999, so give fewer --days" }
 }
 
 fn expand(text: Str) -> u8 {
@@ -52,11 +96,20 @@ fn print_standard(text: Str) -> u8 {
   exit_ok
 }
 
+fn print_calendar(file: cli.FileOrDash, options: CalendarOptions) -> u8 {
+  roster = read_roster(file)
+  crews = choose_crews(roster, options.crew)
+  period = choose_period(roster, options.from, options.days)
+  calendar.write_duties(roster, crews, period, line => Console.print(line))
+  exit_ok
+}
+
 fn run(command: Command) -> u8 {
   match command {
     :expand(text) => expand(text)
     :same(first, second) => compare(first, second)
     :standard(text) => print_standard(text)
+    :calendar(file, options) => print_calendar(file, options)
   }
 }
 

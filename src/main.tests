@@ -1,7 +1,17 @@
 // These tests run the real main on a simulated machine.
 import server/scenarios { CommandResult, run_command }
 
-fn with_tool(scene: fn()) { scenarios.run(main, autostart: false, scene) }
+const depot = """
+  pattern N R 2E  # winter
+  start 2027-01-04
+  crew Alpha 0
+  crew Zoë 2
+  crew C -1
+  """
+
+fn with_tool(scene: fn()) {
+  scenarios.run(main, autostart: false, files: [("depot", depot)], scene)
+}
 
 fn printed(lines: Str, exit_code: u8 = 0) -> CommandResult {
   CommandResult { exit_code, stdout: "{lines}\n" }
@@ -42,5 +52,42 @@ test "standard prints the pattern, and where it starts" with scenarios {
       == printed("5E 2R (2E 2L 2N 4R)x3\nIt starts on day 31 of the given pattern.")
     expect run_command("standard REEREE")
       == printed("2E R\nIt starts on day 2 of the given pattern.")
+  })
+}
+
+test "calendar shows one cycle for every crew" with scenarios {
+  expected = """
+    Date            Alpha  Zoë  C
+    Mon 2027-01-04  N      E    E
+    Tue 2027-01-05  R      E    N
+    Wed 2027-01-06  E      N    R
+    Thu 2027-01-07  E      R    E
+    """
+  with_tool(() => {
+    expect run_command("calendar depot") == printed(expected)
+    expect run_command("calendar -", input: depot) == printed(expected)
+  })
+}
+
+test "calendar can show one crew, and dates before the start" with scenarios {
+  expected = """
+    Date            Alpha
+    Thu 2026-12-31  N
+    Fri 2027-01-01  R
+    """
+  with_tool(() => {
+    expect run_command("calendar depot --crew alpha --from 2026-12-31 --days 2")
+      == printed(expected)
+  })
+}
+
+test "calendar refuses what it can't show" with scenarios {
+  with_tool(() => {
+    expect run_command("calendar lost") == refused("lost: no such file or folder")
+    expect run_command("calendar -", input: "pattern E") == refused(`-: there is no "start" line`)
+    expect run_command("calendar depot --crew D") == refused("the roster has no crew named D")
+    expect run_command("calendar depot --from 9999-12-29")
+      == refused("the dates would run past the year 9999, so give fewer --days")
+    expect run_command("calendar depot --days 0").exit_code == 2
   })
 }

@@ -1,5 +1,5 @@
 // Recognizes one rotation, wherever it starts and however many times it's written out.
-import ./cycle { Cycle, Duty, duty_at }
+import ./cycle { Cycle, Duty, duty_at, remainder_is_unique, turns_are_ignored }
 
 part proofs/rotation
 

@@ -1,0 +1,48 @@
+// Lays out a roster as a table with a row for each date. Rows are passed on as they're made, since
+// there may be a great many.
+import time { Date }
+import unicode
+import zone
+import ./roster { Crew, Roster }
+
+// The dates to show, including both ends.
+pub data Period { first: Date, last: Date }
+
+// Returns none if the period would run past the year 9999.
+pub fn Period.lasting(first: Date, days: Int) -> Period? {
+  require days >= 1
+
+  Period { first, last: try first.plus_days(days - 1) }
+}
+
+// Shows each crew's duty.
+pub fn write_duties(roster: Roster, crews: [Crew], period: Period, print: fn(Str)) {
+  write_table(roster.start, period, crews.map(crew => crew.name), print, day => {
+    crews.map(crew => crew.duty_on(roster.cycle, day).symbol())
+  })
+}
+
+const date_width = "Mon 2027-01-04".size
+
+// `cells_on` takes a day that's counted from `start`. Each column is as wide as its heading.
+fn write_table(
+  start: Date,
+  period: Period,
+  headings: [Text],
+  print: fn(Str),
+  cells_on: fn(Int) -> List<Text>,
+) {
+  widths = headings.map(heading => unicode.display_width(heading))
+  print(row("Date", headings, widths))
+  for number in period.first.day_number()..=period.last.day_number() {
+    date = Date.from_day_number(number)
+    label = zone.format("%a %F", date.start_of_day())
+    print(row(label, cells_on(time.days_between(start, date)), widths))
+  }
+}
+
+fn row(label: Str, cells: [Text], widths: [Int]) -> Text {
+  var line = label.pad_end(date_width)
+  for column, cell in cells { line.add("  {unicode.pad_end(cell, widths[column])}") }
+  line.trim_end()
+}

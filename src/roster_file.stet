@@ -1,0 +1,110 @@
+// Reads a roster file. Each line has a keyword and its values, and # begins a comment.
+import scan
+import time { Date }
+import unicode
+import ./cycle { Cycle }
+import ./pattern
+import ./roster { Crew, Roster }
+
+// What's wrong with a roster file, and where.
+pub data Mistake { message: Text }
+
+const blanks = ascii_set(" \t\r")
+const word_ends = ascii_set(" \t\r\n#")
+
+// A word, and its byte offset in the file.
+type Word { text: Str, offset: Size }
+
+fn Word.end(self) -> Int { @offset + @text.size }
+
+type Line { keyword: Word, values: List<Word> }
+
+// Returns the lines that have any words outside a comment.
+fn split_lines(source: Str) -> List<Line> {
+  var input = scan.new(source), lines = List<Line>()
+  _ = input.eat("\u{feff}")
+  while not input.is_at_end() {
+    var words = List<Word>()
+    loop {
+      input.skip_while(blanks)
+      offset = input.offset()
+      if input.eat_until_one_of(word_ends).is_empty() { break }
+      words.push(Word { text: source[offset..input.offset()], offset })
+    }
+
+    if words is [keyword, ..] { lines.push(Line { keyword, values: words[1..] }) }
+    _ = input.eat_until('\n')
+    _ = input.eat("\n")
+  }
+
+  lines
+}
+
+// What the lines so far have said.
+type Draft {
+  source: Str,
+  cycle: Cycle? = none,
+  start: Date? = none,
+  crews: List<Crew> = [],
+  given: Set<Text> = Set(),
+}
+
+pub fn parse(source: Str) -> Roster {
+  var draft = Draft { source }
+  for line in split_lines(source) { draft.read_line(line) }
+
+  cycle = draft.cycle else fail missing("pattern")
+  start = draft.start else fail missing("start")
+  if draft.crews.is_empty() { fail missing("crew") }
+  Roster { cycle, start, crews: draft.crews }
+}
+
+fn missing(setting: Str) -> Mistake { Mistake { message: "there is no \"{setting}\" line" } }
+
+fn Draft.read_line(edit self, line: Line) {
+  match line.keyword.text {
+    "pattern" => @read_pattern(line)
+    "start" => @read_start(line)
+    "crew" => @read_crew(line)
+    else => fail @mistake(line.keyword.offset, "expected pattern, start or crew")
+  }
+}
+
+fn Draft.read_pattern(edit self, line: Line) {
+  [first, ..] = line.values else fail @wrong_form(line, "pattern 2E 2L 2N 4R")
+  @only_once(line, "pattern")
+  text = @source[first.offset..line.values[line.values.size - 1].end()]
+  @cycle = pattern.parse(text) catch e { fail @mistake(first.offset + e.offset, e.message) }
+}
+
+fn Draft.read_start(edit self, line: Line) {
+  [word] = line.values else fail @wrong_form(line, "start 2027-01-04")
+  @only_once(line, "start")
+  @start = Date.parse(word.text) else fail @mistake(word.offset, "expected a date, as YYYY-MM-DD")
+}
+
+fn Draft.read_crew(edit self, line: Line) {
+  [name, number] = line.values else fail @wrong_form(line, "crew Alpha 7")
+  if name.text.chars.any(c => c.is_unsafe_to_print()) {
+    fail @mistake(name.offset, "a name can't have control characters")
+  }
+
+  @only_once(line, "crew {name.text}")
+  offset = number.text.to_int() else fail @mistake(number.offset, "expected an offset in days")
+  @crews.push(Crew { name: name.text, offset })
+}
+
+fn Draft.only_once(edit self, line: Line, setting: Str) {
+  if not @given.add(unicode.name_key(setting)) {
+    fail @mistake(line.keyword.offset, "\"{setting}\" is given twice")
+  }
+}
+
+fn Draft.wrong_form(self, line: Line, example: Str) -> Mistake {
+  @mistake(line.keyword.offset, "expected a line such as \"{example}\"")
+}
+
+fn Draft.mistake(self, offset: Size, problem: Str) -> Mistake {
+  at = scan.position(@source, offset)
+  Mistake { message: "line {at.line}, column {at.column}: {problem}" }
+}

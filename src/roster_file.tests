@@ -1,0 +1,34 @@
+fn mistake(source: Str) -> Text {
+  _ = parse(source) catch e { return e.message }
+  "accepted"
+}
+
+test "lines may come in any order, with comments, blanks and Windows line ends" {
+  roster = parse(
+    "\u{feff}crew Zoë -3#late\r\n\r\n# note\r\n\tstart  2027-01-04\r\npattern 2E  R # x\r\ncrew B 40"
+  )
+  expect roster.cycle.spelled_out() == "E E R"
+  expect roster.start == Date { year: 2027, month: 1, day: 4 }
+  expect roster.crews == [Crew { name: "Zoë", offset: -3 }, Crew { name: "B", offset: 40 }]
+}
+
+test "a roster needs a pattern, a start and a crew" {
+  expect mistake("") == `there is no "pattern" line`
+  expect mistake("pattern E\ncrew A 0") == `there is no "start" line`
+  expect mistake("pattern E\nstart 2027-01-04") == `there is no "crew" line`
+}
+
+test "a mistake is reported where it is" {
+  expect mistake("\ncrews A 0").starts_with("line 2, column 1: expected pattern, start")
+  expect mistake("\n  pattern 2E 2D") == "line 2, column 15: expected E, L, N or R"
+  expect mistake("pattern") == `line 1, column 1: expected a line such as "pattern 2E 2L 2N 4R"`
+  expect mistake("start 2027-02-29") == "line 1, column 7: expected a date, as YYYY-MM-DD"
+  expect mistake("crew A B 1") == `line 1, column 1: expected a line such as "crew Alpha 7"`
+  expect mistake("crew A 1.5") == "line 1, column 8: expected an offset in days"
+  expect mistake("crew A\u{1b} 1") == "line 1, column 6: a name can't have control characters"
+}
+
+test "nothing may be given twice" {
+  expect mistake("pattern E\npattern L") == `line 2, column 1: "pattern" is given twice`
+  expect mistake("crew a 0\ncrew A 1") == `line 2, column 1: "crew A" is given twice`
+}
