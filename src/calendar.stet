@@ -3,7 +3,8 @@
 import time { Date }
 import unicode
 import zone
-import ./roster { Crew, Roster }
+import ./cycle { Duty }
+import ./roster { Crew, Day, Roster }
 
 // The dates to show, including both ends.
 pub data Period { first: Date, last: Date }
@@ -22,15 +23,22 @@ pub fn write_duties(roster: Roster, crews: [Crew], period: Period, print: fn(Str
   })
 }
 
+// Shows how many crews have each duty.
+pub fn write_cover(roster: Roster, period: Period, print: fn(Str)) {
+  write_table(roster.start, period, Duty.all.map(duty => "{duty.title}"), print, day => {
+    Duty.all.map(duty => "{roster.crews_on(duty, day)}".pad_start(duty.title.size))
+  })
+}
+
 const date_width = "Mon 2027-01-04".size
 
-// `cells_on` takes a day that's counted from `start`. Each column is as wide as its heading.
+// Each column is as wide as its heading.
 fn write_table(
   start: Date,
   period: Period,
   headings: [Text],
   print: fn(Str),
-  cells_on: fn(Int) -> List<Text>,
+  cells_on: fn(Day) -> List<Text>,
 ) {
   widths = headings.map(heading => unicode.display_width(heading))
   print(row("Date", headings, widths))

@@ -4,11 +4,11 @@
 // The days in the years 0 to 9999. A longer cycle couldn't come round once in any calendar.
 pub const max_days = 3_652_425
 
-pub table Duty | letter: Ascii {
-  early        | 'E'
-  late         | 'L'
-  night        | 'N'
-  rest         | 'R'
+pub table Duty | letter: Ascii | title: Str {
+  early        | 'E'           | "Early"
+  late         | 'L'           | "Late"
+  night        | 'N'           | "Night"
+  rest         | 'R'           | "Rest"
 }
 
 pub fn Duty.symbol(self) -> Text { "{Char(@letter)}" }

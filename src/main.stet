@@ -18,6 +18,7 @@ type Command =
   | same(first: Text, second: Text)  // say whether two patterns are the same rotation
   | standard(pattern: Text)  // print the standard way to write a pattern
   | calendar(roster: cli.FileOrDash, CalendarOptions)  // print each crew's duty, date by date
+  | cover(roster: cli.FileOrDash, CoverOptions)  // count the crews on each shift, date by date
 
 type DayCount = Int where it >= 1
 
@@ -27,8 +28,14 @@ data CalendarOptions {
   crew: Text?,      // show only this crew
 }
 
+data CoverOptions {
+  from: Date?,      // the first date, if not the roster's start
+  days: DayCount?,  // how many days, if not one cycle
+}
+
 Command is cli.Cli
 CalendarOptions is cli.Cli { from as "--from DATE", crew as "--crew NAME" }
+CoverOptions is cli.Cli { from as "--from DATE" }
 
 // Input that can't be used, with the message for the user.
 type BadInput { message: Text }
@@ -104,12 +111,20 @@ fn print_calendar(file: cli.FileOrDash, options: CalendarOptions) -> u8 {
   exit_ok
 }
 
+fn print_cover(file: cli.FileOrDash, options: CoverOptions) -> u8 {
+  roster = read_roster(file)
+  period = choose_period(roster, options.from, options.days)
+  calendar.write_cover(roster, period, line => Console.print(line))
+  exit_ok
+}
+
 fn run(command: Command) -> u8 {
   match command {
     :expand(text) => expand(text)
     :same(first, second) => compare(first, second)
     :standard(text) => print_standard(text)
     :calendar(file, options) => print_calendar(file, options)
+    :cover(file, options) => print_cover(file, options)
   }
 }
 

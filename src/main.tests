@@ -91,3 +91,18 @@ test "calendar refuses what it can't show" with scenarios {
     expect run_command("calendar depot --days 0").exit_code == 2
   })
 }
+
+test "cover counts the crews on each shift, including two with one offset" with scenarios {
+  expected = """
+    Date            Early  Late  Night  Rest
+    Mon 2027-01-04      2     0      2     0
+    Tue 2027-01-05      1     0      1     2
+    Wed 2027-01-06      2     0      1     1
+    Thu 2027-01-07      3     0      0     1
+    """
+  with_tool(() => {
+    expect run_command("cover -", input: "{depot}\ncrew D 4") == printed(expected)
+    expect run_command("cover depot --from 2027-01-03 --days 1").stdout
+      .ends_with("Rest\nSun 2027-01-03      2     0      0     1\n")
+  })
+}
