@@ -19,6 +19,7 @@ type Command =
   | standard(pattern: Text)  // print the standard way to write a pattern
   | calendar(roster: cli.FileOrDash, CalendarOptions)  // print each crew's duty, date by date
   | cover(roster: cli.FileOrDash, CoverOptions)  // count the crews on each shift, date by date
+  | rewrite(roster: cli.FileOrDash)  // print the roster on its standard pattern
 
 type DayCount = Int where it >= 1
 
@@ -118,6 +119,13 @@ fn print_cover(file: cli.FileOrDash, options: CoverOptions) -> u8 {
   exit_ok
 }
 
+fn rewrite(file: cli.FileOrDash) -> u8 {
+  source = read_source(file)
+  rewritten = roster_file.standardize(source) catch e { fail bad_file(file, e.message) }
+  Console.print(rewritten.trim_suffix("\n"))
+  exit_ok
+}
+
 fn run(command: Command) -> u8 {
   match command {
     :expand(text) => expand(text)
@@ -125,6 +133,7 @@ fn run(command: Command) -> u8 {
     :standard(text) => print_standard(text)
     :calendar(file, options) => print_calendar(file, options)
     :cover(file, options) => print_cover(file, options)
+    :rewrite(file) => rewrite(file)
   }
 }
 

@@ -106,3 +106,17 @@ test "cover counts the crews on each shift, including two with one offset" with 
       .ends_with("Rest\nSun 2027-01-03      2     0      0     1\n")
   })
 }
+
+test "rewrite adjusts the offsets, and the calendar stays the same" with scenarios {
+  rewritten = """
+    pattern 2E N R  # winter
+    start 2027-01-04
+    crew Alpha 2
+    crew Zoë 0
+    crew C 1
+    """
+  with_tool(() => {
+    expect run_command("rewrite depot") == printed(rewritten)
+    expect run_command("calendar -", input: rewritten) == run_command("calendar depot")
+  })
+}

@@ -1,6 +1,7 @@
 // What an office says about one rotation, and who works what as a result.
 import time { Date }
 import ./cycle { Cycle, Duty, duty_at, turns_are_ignored }
+import ./rotation { AnyDay, Standard, is_shifted, shifted_on }
 
 // `offset` is how many days into the cycle the crew is on the roster's start date.
 pub data Crew { name: Text, offset: Int }
@@ -30,4 +31,37 @@ pub proof fn every_crew_is_counted_once(roster: Roster, day: Day) {
       + roster.crews_on(:night, day)
       + roster.crews_on(:rest, day)
     == roster.crews.size
+}
+
+// Returns the roster on its standard pattern, with offsets that make up for the new starting point.
+pub fn Roster.standardized(self) -> Roster {
+  claim result.start == @start and result.crews.size == @crews.size
+  claim every at, crew in @crews { keeps_calendar(crew, @cycle, result.crews[at], result.cycle) }
+
+  standard = rotation.standardize(@cycle)
+  crews = @crews.map(crew => crew.moved(@cycle, standard))
+  Roster { ..self, cycle: standard.cycle, crews }
+}
+
+pub spec fn keeps_calendar(crew: Crew, cycle: Cycle, moved: Crew, new_cycle: Cycle) -> Bool {
+  moved.name == crew.name and every day: AnyDay {
+    duty_at(new_cycle, moved.offset + day.number) == duty_at(cycle, crew.offset + day.number)
+  }
+}
+
+fn Crew.moved(self, from: Cycle, to: Standard) -> Crew {
+  proved require is_shifted(from, to.cycle, to.skipped)
+  claim keeps_calendar(self, from, result, to.cycle)
+
+  ahead = @offset.floor_mod(from.days.size) - to.skipped
+  offset = ahead.floor_mod(to.cycle.days.size)
+  prove every day: AnyDay {
+    duty_at(to.cycle, offset + day.number) == duty_at(from, @offset + day.number)
+  } by {
+    turns_are_ignored(to.cycle, ahead, day.number)
+    shifted_on(from, to.cycle, to.skipped, ahead + day.number)
+    turns_are_ignored(from, @offset, day.number)
+  }
+
+  Crew { ..self, offset }
 }

@@ -2,6 +2,7 @@
 import scan
 import time { Date }
 import unicode
+import ./compact
 import ./cycle { Cycle }
 import ./pattern
 import ./roster { Crew, Roster }
@@ -107,4 +108,28 @@ fn Draft.wrong_form(self, line: Line, example: Str) -> Mistake {
 fn Draft.mistake(self, offset: Size, problem: Str) -> Mistake {
   at = scan.position(@source, offset)
   Mistake { message: "line {at.line}, column {at.column}: {problem}" }
+}
+
+// Returns the file with the standard pattern and offsets to match. All else stays as it was
+// written.
+pub fn standardize(source: Str) -> Text {
+  roster = parse(source).standardized()
+  var output = "", copied = 0, crews_seen = 0
+  for line in split_lines(source) {
+    last = line.values[line.values.size - 1]
+    match line.keyword.text {
+      "pattern" => {
+        output.add("{source[copied..line.values[0].offset]}{compact.write(roster.cycle)}")
+      }
+      "crew" => {
+        output.add("{source[copied..last.offset]}{roster.crews[crews_seen].offset}")
+        crews_seen += 1
+      }
+      else => continue
+    }
+
+    copied = last.end()
+  }
+
+  output + source[copied..]
 }

@@ -1,3 +1,5 @@
+import ./cycle { Duty }
+
 fn mistake(source: Str) -> Text {
   _ = parse(source) catch e { return e.message }
   "accepted"
@@ -31,4 +33,26 @@ test "a mistake is reported where it is" {
 test "nothing may be given twice" {
   expect mistake("pattern E\npattern L") == `line 2, column 1: "pattern" is given twice`
   expect mistake("crew a 0\ncrew A 1") == `line 2, column 1: "crew A" is given twice`
+}
+
+test "standardizing changes only the pattern and the offsets" {
+  expect standardize("\u{feff}crew A  0 # 0\r\npattern  RR E E # x\n\nstart 2027-01-04\ncrew B -1")
+    == "\u{feff}crew A  2 # 0\r\npattern  2E 2R # x\n\nstart 2027-01-04\ncrew B 1"
+}
+
+test "a standardized file gives the old calendar, and is already standard" (
+  others: List<Duty>,
+  offset: Int,
+) {
+  days = [Duty.late] + others + [Duty.late] + others
+  written = Cycle { days }.spelled_out()
+  rewritten = standardize("pattern {written}\nstart 2027-01-04\ncrew A 1\ncrew B {offset}")
+
+  roster = parse(rewritten)
+  for day in 0..days.size {
+    expect roster.crews.map(crew => crew.duty_on(roster.cycle, day))
+      == [days[(1 + day) % days.size], days[(offset.floor_mod(days.size) + day) % days.size]]
+  }
+
+  expect standardize(rewritten) == rewritten
 }

@@ -1,6 +1,6 @@
 part of rotation
 
-proof fn shifted_on(first: Cycle, second: Cycle, skipped: Int, day: Int) {
+pub proof fn shifted_on(first: Cycle, second: Cycle, skipped: Int, day: Int) {
   require is_shifted(first, second, skipped)
   claim duty_at(second, day) == duty_at(first, day + skipped)
 
