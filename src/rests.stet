@@ -1,0 +1,99 @@
+// Measures the rest between one shift and the next. Days past the cycle's last are in its next
+// turn.
+import ./cycle { Cycle, Duty, duty_at }
+
+const minutes_per_day = 24 * 60
+
+pub type MinuteOfDay = Int where 0 <= it < minutes_per_day
+
+// A shift starts on its own day. It ends on the next if `end` isn't after `start`.
+pub data Hours { start: MinuteOfDay, end: MinuteOfDay }
+
+pub fn Hours.ends_next_day(self) -> Bool { @end <= @start }
+
+pub type ShiftTimes = Map<Duty, Hours>
+
+// The rest between the shifts of two days. `minutes` is negative if the shifts overlap.
+pub data Rest { day: Int, next_day: Int, minutes: Int }
+
+// Returns a shift that the cycle uses and that has no times.
+pub fn untimed_shift(cycle: Cycle, times: ShiftTimes) -> Duty? {
+  cycle.days.first_where(duty => duty != :rest and not times.has(duty))
+}
+
+// Returns the rests of less than `minimum` minutes that follow the shifts of one turn, in order.
+pub fn short_rests(cycle: Cycle, times: ShiftTimes, minimum: Int) -> List<Rest> {
+  require untimed_shift(cycle, times) is none
+  claim every rest in result { is_measured(rest, cycle, times) and rest.minutes < minimum }
+  claim every day in 0..cycle.days.size {
+    result.any(rest => rest.day == day) or is_rested_after(day, cycle, times, minimum)
+  }
+
+  var found = List<Rest>()
+  for day in 0..cycle.days.size {
+    invariant every rest in found { is_measured(rest, cycle, times) and rest.minutes < minimum }
+    invariant every earlier in 0..day {
+      found.any(rest => rest.day == earlier) or is_rested_after(earlier, cycle, times, minimum)
+    }
+
+    if short_rest_after(day, cycle, times, minimum) is some(rest) { found.push(rest) }
+  }
+
+  found
+}
+
+fn short_rest_after(day: Size, cycle: Cycle, times: ShiftTimes, minimum: Int) -> Rest? {
+  claim if result is some(rest) {
+    rest.day == day and is_measured(rest, cycle, times) and rest.minutes < minimum
+  } else {
+    is_rested_after(day, cycle, times, minimum)
+  }
+
+  if cycle.duty_on(day) == :rest { return none }
+
+  var next_day = day + 1
+  while cycle.duty_on(next_day) == :rest {
+    invariant day < next_day and is_off_between(cycle, day, next_day)
+
+    next_day += 1
+  }
+
+  worked = times[cycle.duty_on(day)]
+  end_day = if worked.ends_next_day() { day + 1 } else { day }
+  next_start = times[cycle.duty_on(next_day)].start
+  minutes = (next_day - end_day) * minutes_per_day + next_start - worked.end
+  if minutes < minimum { Rest { day, next_day, minutes } } else { none }
+}
+
+// Whether the rest is between two shifts with none between them, and has the right length.
+pub spec fn is_measured(rest: Rest, cycle: Cycle, times: ShiftTimes) -> Bool {
+  rest.day < rest.next_day
+    and is_off_between(cycle, rest.day, rest.next_day)
+    and minutes_between(cycle, times, rest.day, rest.next_day) is some(minutes)
+    and minutes == rest.minutes
+}
+
+// Whether no shift at all, on any later day, starts too soon after this day's.
+pub spec fn is_rested_after(day: Int, cycle: Cycle, times: ShiftTimes, minimum: Int) -> Bool {
+  every later: Int {
+    if later > day and minutes_between(cycle, times, day, later) is some(minutes) {
+      minutes >= minimum
+    }
+  }
+}
+
+pub spec fn is_off_between(cycle: Cycle, day: Int, later: Int) -> Bool {
+  every between in day + 1..later { duty_at(cycle, between) == :rest }
+}
+
+// From the end of one day's shift to the start of another's, or none unless both have shifts.
+pub spec fn minutes_between(cycle: Cycle, times: ShiftTimes, day: Int, later: Int) -> Int? {
+  if duty_at(cycle, day) == :rest or duty_at(cycle, later) == :rest { return none }
+
+  first = try times.get(duty_at(cycle, day))
+  second = try times.get(duty_at(cycle, later))
+
+  // A shift lasts until the clock next shows its end time.
+  length = (first.end - first.start - 1).floor_mod(1440) + 1
+  (later * 1440 + second.start) - (day * 1440 + first.start + length)
+}
