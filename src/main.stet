@@ -8,6 +8,7 @@ import ./calendar { Period }
 import ./compact
 import ./cycle { Cycle }
 import ./pattern
+import ./report
 import ./roster { Crew, Roster }
 import ./roster_file
 import ./rotation
@@ -20,6 +21,7 @@ type Command =
   | calendar(roster: cli.FileOrDash, CalendarOptions)  // print each crew's duty, date by date
   | cover(roster: cli.FileOrDash, CoverOptions)  // count the crews on each shift, date by date
   | rewrite(roster: cli.FileOrDash)  // print the roster on its standard pattern
+  | check(roster: cli.FileOrDash)  // find short rests and long runs of work
 
 type DayCount = Int where it >= 1
 
@@ -126,6 +128,15 @@ fn rewrite(file: cli.FileOrDash) -> u8 {
   exit_ok
 }
 
+fn check_limits(file: cli.FileOrDash) -> u8 {
+  source = read_source(file)
+  (roster, rules) = roster_file.parse_with_rules(source) catch e { fail bad_file(file, e.message) }
+  problems = report.problems(roster.cycle, rules)
+  for problem in problems { Console.print(problem) }
+  Console.print(report.summary(roster.cycle, rules, problems.size))
+  if problems.is_empty() { exit_ok } else { exit_no }
+}
+
 fn run(command: Command) -> u8 {
   match command {
     :expand(text) => expand(text)
@@ -134,6 +145,7 @@ fn run(command: Command) -> u8 {
     :calendar(file, options) => print_calendar(file, options)
     :cover(file, options) => print_cover(file, options)
     :rewrite(file) => rewrite(file)
+    :check(file) => check_limits(file)
   }
 }
 

@@ -120,3 +120,48 @@ test "rewrite adjusts the offsets, and the calendar stays the same" with scenari
     expect run_command("calendar -", input: rewritten) == run_command("calendar depot")
   })
 }
+
+fn check_pattern(text: Str) -> CommandResult {
+  roster = """
+    pattern {text}
+    start 2027-01-04
+    crew A 0
+    shift E 06:00-14:00
+    shift L 16:00-00:30
+    shift N 22:00-07:00
+    min-rest 11h
+    max-run 6
+    """
+  run_command("check -", input: roster)
+}
+
+const limits = "(rests of at least 660 minutes, runs of at most 6 days)"
+
+test "check exits with 0 if the limits are kept" with scenarios {
+  with_tool(() => {
+    expect check_pattern("(2E 2L 2N 4R)x3 5E 2R") == printed("0 problems in 37 days {limits}.")
+  })
+}
+
+test "check lists each problem, and exits with 1" with scenarios {
+  broken = """
+    Short rest: an overlap of 60 minutes between N on day 3 and E on day 4.
+    Short rest: 330 minutes between L on day 9 and E on day 1 of the next cycle.
+    Long run: 7 days of work from day 7 to day 4 of the next cycle.
+    3 problems in 9 days {limits}.
+    """
+  endless = """
+    Long run: the cycle has no rest day, so the work never ends.
+    1 problem in 1 day {limits}.
+    """
+  with_tool(() => {
+    expect check_pattern("2E N E 2R 3L") == printed(broken, exit_code: 1)
+    expect check_pattern("E") == printed(endless, exit_code: 1)
+  })
+}
+
+test "check refuses a roster that it can't measure" with scenarios {
+  with_tool(() => {
+    expect run_command("check depot") == refused(`depot: there is no "shift N" line`)
+  })
+}

@@ -1,12 +1,17 @@
 // What an office says about one rotation, and who works what as a result.
 import time { Date }
 import ./cycle { Cycle, Duty, duty_at, turns_are_ignored }
+import ./rests { ShiftTimes }
 import ./rotation { AnyDay, Standard, is_shifted, shifted_on }
+import ./runs { DayLimit }
 
 // `offset` is how many days into the cycle the crew is on the roster's start date.
 pub data Crew { name: Text, offset: Int }
 
 pub data Roster { cycle: Cycle, start: Date, crews: List<Crew> }
+
+// What a cycle is checked against. `min_rest` is in minutes.
+pub data Rules { times: ShiftTimes, min_rest: Int, max_run: DayLimit }
 
 // Days since the start date, and negative before it. The range is that of `time.days_between`.
 pub type Day = Int where -7_000_000 <= it <= 7_000_000

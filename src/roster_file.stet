@@ -1,11 +1,13 @@
 // Reads a roster file. Each line has a keyword and its values, and # begins a comment.
 import scan
-import time { Date }
+import time { Date, TimeOfDay }
 import unicode
 import ./compact
-import ./cycle { Cycle }
+import ./cycle { Cycle, Duty }
 import ./pattern
-import ./roster { Crew, Roster }
+import ./rests { Hours, MinuteOfDay, ShiftTimes }
+import ./roster { Crew, Roster, Rules }
+import ./runs { DayLimit }
 
 // What's wrong with a roster file, and where.
 pub data Mistake { message: Text }
@@ -47,17 +49,41 @@ type Draft {
   cycle: Cycle? = none,
   start: Date? = none,
   crews: List<Crew> = [],
+  times: ShiftTimes = Map(),
+  min_rest: Int? = none,
+  max_run: DayLimit? = none,
   given: Set<Text> = Set(),
 }
 
-pub fn parse(source: Str) -> Roster {
+// The shift times and the limits may be left out, but any that are there have to be well formed.
+pub fn parse(source: Str) -> Roster { read_draft(source).roster() }
+
+pub fn parse_with_rules(source: Str) -> (Roster, Rules) {
+  draft = read_draft(source)
+  roster = draft.roster()
+  rules = draft.rules(roster.cycle)
+  (roster, rules)
+}
+
+fn read_draft(source: Str) -> Draft {
   var draft = Draft { source }
   for line in split_lines(source) { draft.read_line(line) }
+  draft
+}
 
-  cycle = draft.cycle else fail missing("pattern")
-  start = draft.start else fail missing("start")
-  if draft.crews.is_empty() { fail missing("crew") }
-  Roster { cycle, start, crews: draft.crews }
+fn Draft.roster(self) -> Roster {
+  cycle = @cycle else fail missing("pattern")
+  start = @start else fail missing("start")
+  if @crews.is_empty() { fail missing("crew") }
+  Roster { cycle, start, crews: @crews }
+}
+
+// The limits have no defaults, so a roster can't pass a check because one was forgotten.
+fn Draft.rules(self, cycle: Cycle) -> Rules {
+  if rests.untimed_shift(cycle, @times) is some(duty) { fail missing("shift {duty.symbol()}") }
+  min_rest = @min_rest else fail missing("min-rest")
+  max_run = @max_run else fail missing("max-run")
+  Rules { times: @times, min_rest, max_run }
 }
 
 fn missing(setting: Str) -> Mistake { Mistake { message: "there is no \"{setting}\" line" } }
@@ -67,7 +93,15 @@ fn Draft.read_line(edit self, line: Line) {
     "pattern" => @read_pattern(line)
     "start" => @read_start(line)
     "crew" => @read_crew(line)
-    else => fail @mistake(line.keyword.offset, "expected pattern, start or crew")
+    "shift" => @read_shift(line)
+    "min-rest" => @read_min_rest(line)
+    "max-run" => @read_max_run(line)
+    else => {
+      fail @mistake(
+        line.keyword.offset,
+        "expected pattern, start, crew, shift, min-rest or max-run",
+      )
+    }
   }
 }
 
@@ -94,6 +128,50 @@ fn Draft.read_crew(edit self, line: Line) {
   offset = number.text.to_int() else fail @mistake(number.offset, "expected an offset in days")
   @crews.push(Crew { name: name.text, offset })
 }
+
+fn Draft.read_shift(edit self, line: Line) {
+  [letter, span] = line.values else fail @wrong_form(line, "shift N 22:00-06:00")
+  duty = Duty.all.first_where(each => each != :rest and each.symbol() == letter.text.upper_ascii())
+    else fail @mistake(letter.offset, "expected E, L or N")
+  @only_once(line, "shift {duty.symbol()}")
+  @times[duty] = parse_hours(span.text) else fail @mistake(span.offset, "expected HH:MM-HH:MM")
+}
+
+fn parse_hours(text: Str) -> Hours? {
+  (start, some(end)) = text.cut('-') else return none
+  Hours {
+    start: try parse_minute(start),
+    end: if end == "24:00" { 0 } else { try parse_minute(end) },
+  }
+}
+
+fn parse_minute(text: Str) -> MinuteOfDay? {
+  if text.size != "HH:MM".size { return none }
+  clock = try TimeOfDay.parse(text)
+  clock.hour * 60 + clock.minute
+}
+
+// The unit is required, or an office that meant 11 hours could be checked against 11 minutes.
+fn Draft.read_min_rest(edit self, line: Line) {
+  [word] = line.values else fail @wrong_form(line, "min-rest 11h")
+  @only_once(line, "min-rest")
+  @min_rest = parse_whole_minutes(word.text)
+    else fail @mistake(word.offset, "expected a time with its unit, such as 11h, 11h30m or 690m")
+}
+
+fn parse_whole_minutes(text: Str) -> Int? {
+  duration = try time.parse_duration(text)
+  minutes = duration.seconds() / 60
+  if minutes >= 0 and duration == 1m * minutes { minutes } else { none }
+}
+
+fn Draft.read_max_run(edit self, line: Line) {
+  [word] = line.values else fail @wrong_form(line, "max-run 6")
+  @only_once(line, "max-run")
+  @max_run = parse_day_limit(word.text) else fail @mistake(word.offset, "expected 1 or more days")
+}
+
+fn parse_day_limit(text: Str) -> DayLimit? { DayLimit.of(try text.to_int()) }
 
 fn Draft.only_once(edit self, line: Line, setting: Str) {
   if not @given.add(unicode.name_key(setting)) {

@@ -56,3 +56,47 @@ test "a standardized file gives the old calendar, and is already standard" (
 
   expect standardize(rewritten) == rewritten
 }
+
+const full = """
+  pattern L N R
+  start 2027-01-04
+  crew A 0
+  shift l 15:45-24:00
+  shift N 22:00-06:30
+  min-rest 11h30m
+  max-run 6
+  """
+
+test "times and limits are read in minutes, and an unused shift needs no times" {
+  (_, rules) = parse_with_rules(full)
+  expect rules.times[:late] == Hours { start: 945, end: 0 }
+  expect rules.times[:night] == Hours { start: 1320, end: 390 }
+  expect (rules.min_rest, rules.max_run) == (690, 6)
+}
+
+test "only a check needs the times and limits" {
+  setting = each("shift N", "min-rest", "max-run")
+  source = full.replace(setting, "#")
+  expect mistake(source) == "accepted"
+  expect parse_with_rules(source) fails Mistake { message: "there is no \"{setting}\" line" }
+}
+
+test "a shift has to have one letter and two clock times" {
+  span = each("06:00", "6-14", "24:00-06:00", "22:00-25:00", "06:60-14:00", "06:00:30-14:00")
+  expect mistake("shift E {span}") == "line 1, column 9: expected HH:MM-HH:MM"
+  expect mistake("shift R 06:00-14:00") == "line 1, column 7: expected E, L or N"
+  expect mistake("{full}\nshift L 14:00-22:00") == `line 8, column 1: "shift L" is given twice`
+}
+
+test "a limit has to make sense" {
+  expect mistake("min-rest {each("11", "-1h", "-1s", "90s", "99999999999999999999h")}")
+    == "line 1, column 10: expected a time with its unit, such as 11h, 11h30m or 690m"
+  expect mistake("max-run {each("0", "-1", "6d")}") == "line 1, column 9: expected 1 or more days"
+}
+
+test "a damaged file is read or refused, without a panic" (position: u16, inserted: Text, cut: u8) {
+  at = Int(position) % full.size
+  source = "{full[..at]}{inserted}{full[min(at + cut, full.size)..]}"
+  _ = parse_with_rules(source) catch _ {}
+  _ = standardize(source) catch _ {}
+}

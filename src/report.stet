@@ -1,0 +1,48 @@
+// Checks a cycle against the office's limits, and puts what it finds in words.
+import ./cycle { Cycle }
+import ./rests { Rest }
+import ./roster { Rules }
+import ./runs { Run }
+
+// Returns a line for each short rest and each long run. Every crew works the whole cycle, so each
+// line applies to all of them.
+pub fn problems(cycle: Cycle, rules: Rules) -> List<Text> {
+  short =
+    rests.short_rests(cycle, rules.times, rules.min_rest).map(rest => describe_rest(rest, cycle))
+  long: List<Text> = match runs.long_runs(cycle, rules.max_run) {
+    :endless => ["Long run: the cycle has no rest day, so the work never ends."]
+    :found(found) => found.map(run => describe_run(run, cycle))
+  }
+
+  short + long
+}
+
+pub fn summary(cycle: Cycle, rules: Rules, problem_count: Int) -> Text {
+  limits = "rests of at least {minutes(rules.min_rest)}, runs of at most {days(rules.max_run)}"
+  "{problem_count.with_noun("problem", "problems")} in {days(cycle.days.size)} ({limits})."
+}
+
+fn describe_rest(rest: Rest, cycle: Cycle) -> Text {
+  length = if rest.minutes < 0 {
+    "an overlap of {minutes(-rest.minutes)}"
+  } else {
+    minutes(rest.minutes)
+  }
+
+  before = "{cycle.duty_on(rest.day).symbol()} on {day_name(rest.day, cycle)}"
+  after = "{cycle.duty_on(rest.next_day).symbol()} on {day_name(rest.next_day, cycle)}"
+  "Short rest: {length} between {before} and {after}."
+}
+
+fn describe_run(run: Run, cycle: Cycle) -> Text {
+  last = day_name(run.first_day + run.days - 1, cycle)
+  "Long run: {days(run.days)} of work from {day_name(run.first_day, cycle)} to {last}."
+}
+
+fn day_name(day: Int, cycle: Cycle) -> Text {
+  size = cycle.days.size
+  if day < size { "day {day + 1}" } else { "day {day - size + 1} of the next cycle" }
+}
+
+fn minutes(count: Int) -> Text { count.with_noun("minute", "minutes") }
+fn days(count: Int) -> Text { count.with_noun("day", "days") }
