@@ -23,3 +23,42 @@ expect_text out 'E E N E E N R'
 
 expect_exit 2 "$PROGRAM" expand '(2E'
 expect_text err 'never closed'
+
+# The longest cycle that's allowed, through every command. Its only problems are at the join.
+longest='4E (R 2E 2L 2N 3R)x365241 8R 3L'
+cat > roster <<END
+pattern $longest
+start 0000-01-01
+crew A 0
+crew B 9223372036854775807
+shift E 06:00-14:00
+shift L 14:00-22:00
+shift N 22:00-06:00
+min-rest 11h
+max-run 6
+END
+
+expect_exit 0 "$PROGRAM" expand "$longest"
+[ "$(wc -w < out)" -eq 3652425 ]
+
+turned='3L 4E (R 2E 2L 2N 3R)x365241 8R'
+expect_exit 0 "$PROGRAM" same "$longest" "$turned"
+expect_text out 'starts on day 3652423 '
+
+expect_exit 0 "$PROGRAM" standard "$turned"
+expect_text out '4E R (2E 2L 2N 4R)x365240 2E 2L 2N 11R 3L'
+
+expect_exit 1 "$PROGRAM" check roster
+expect_text out '480 minutes between L on day 3652425 and E on day 1 of the next cycle'
+expect_text out '7 days of work from day 3652423 to day 4 of the next cycle'
+[ "$(wc -l < out)" -eq 3 ]
+
+"$PROGRAM" cover roster | tail -n 1 > out
+expect_text out 'Fri 9999-12-31'
+
+sed "s/^pattern.*/pattern $turned/" roster > before
+"$PROGRAM" rewrite before > after
+expect_text after 'crew A 3652422'
+"$PROGRAM" calendar after | tail -n 1 > out
+expect_text out 'Fri 9999-12-31  R'
+[ "$("$PROGRAM" calendar before | cksum)" = "$("$PROGRAM" calendar after | cksum)" ]
