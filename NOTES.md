@@ -21,3 +21,14 @@
 5. Two patterns are called the same exactly when one is the other from some starting point, and
    exactly then they have the same standard pattern.
 6. The counts agree with the calendars: each day, every crew is counted once, on its own shift.
+
+## Other rules
+- Counts start at 1, and every group needs a repeat. Letters may be in either case, and × works as x.
+- Spaces between items are optional, except between a repeat and a letter: `(E R)x35E` is refused,
+  since it may have meant `x3 5E`.
+- Shifts that overlap are reported as a short rest, even with `min-rest 0m`.
+- A cycle with no rest day is reported as one endless run.
+- A setting or a crew that's given twice is refused. Crews' names are compared without regard to
+  case, and can't have control characters. Crews may share an offset.
+- `rewrite` gives each crew an offset from 0 to one less than the standard cycle's length.
+- A calendar or a count that would pass 9999-12-31 is refused before anything is printed.
