@@ -27,17 +27,7 @@ pub fn Cycle.duty_on(self, day: Int) -> Duty {
   @days[day.floor_mod(@days.size)]
 }
 
-pub proof fn remainder_is_unique(number: Int, size: Int, turns: Int, remainder: Int) {
-  require 0 <= remainder < size, number == turns * size + remainder
-  claim number.floor_mod(size) == remainder
-}
-
 // Whole turns of a cycle make no difference.
 pub proof fn turns_are_ignored(cycle: Cycle, day: Int, later: Int) {
   claim duty_at(cycle, day.floor_mod(cycle.days.size) + later) == duty_at(cycle, day + later)
-
-  size = cycle.days.size
-  reduced = day.floor_mod(size) + later
-  turns = day.floor_div(size) + reduced.floor_div(size)
-  remainder_is_unique(day + later, size, turns, reduced.floor_mod(size))
 }

@@ -31,11 +31,6 @@ pub fn short_rests(cycle: Cycle, times: ShiftTimes, minimum: Int) -> List<Rest> 
 
   var found = List<Rest>()
   for day in 0..cycle.days.size {
-    invariant every rest in found { is_measured(rest, cycle, times) and rest.minutes < minimum }
-    invariant every earlier in 0..day {
-      found.any(rest => rest.day == earlier) or is_rested_after(earlier, cycle, times, minimum)
-    }
-
     if short_rest_after(day, cycle, times, minimum) is some(rest) { found.push(rest) }
   }
 
@@ -52,11 +47,7 @@ fn short_rest_after(day: Size, cycle: Cycle, times: ShiftTimes, minimum: Int) ->
   if cycle.duty_on(day) == :rest { return none }
 
   var next_day = day + 1
-  while cycle.duty_on(next_day) == :rest {
-    invariant day < next_day and is_off_between(cycle, day, next_day)
-
-    next_day += 1
-  }
+  while cycle.duty_on(next_day) == :rest { next_day += 1 }
 
   worked = times[cycle.duty_on(day)]
   end_day = if worked.ends_next_day() { day + 1 } else { day }

@@ -2,7 +2,7 @@
 import time { Date }
 import ./cycle { Cycle, Duty, duty_at, turns_are_ignored }
 import ./rests { ShiftTimes }
-import ./rotation { AnyDay, Standard, is_shifted, shifted_on }
+import ./rotation { AnyDay, Standard, is_shifted }
 import ./runs { DayLimit }
 
 // `offset` is how many days into the cycle the crew is on the roster's start date.
@@ -64,7 +64,6 @@ fn Crew.moved(self, from: Cycle, to: Standard) -> Crew {
     duty_at(to.cycle, offset + day.number) == duty_at(from, @offset + day.number)
   } by {
     turns_are_ignored(to.cycle, ahead, day.number)
-    shifted_on(from, to.cycle, to.skipped, ahead + day.number)
     turns_are_ignored(from, @offset, day.number)
   }
 

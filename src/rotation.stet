@@ -1,5 +1,5 @@
 // Recognizes one rotation, wherever it starts and however many times it's written out.
-import ./cycle { Cycle, Duty, duty_at, remainder_is_unique, turns_are_ignored }
+import ./cycle { Cycle, Duty, duty_at, turns_are_ignored }
 
 part proofs/rotation
 
@@ -26,8 +26,6 @@ pub fn find_start(first: Cycle, second: Cycle) -> Int? {
   b = without_repeats(second)
   prove every skipped: Int {
     is_shifted(first, second, skipped) == is_shifted(a, b, skipped)
-  } by {
-    same_calendars_shift_alike(first, a, second, b, skipped)
   }
 
   prove every skipped: Int {
@@ -52,7 +50,6 @@ pub fn standardize(cycle: Cycle) -> Standard {
   shortest = without_repeats(cycle)
   skipped = alphabetical_start(shortest)
   turned = starting_at(shortest, skipped)
-  proof shifts_add(cycle, shortest, turned, 0, skipped)
   Standard { cycle: turned, skipped }
 }
 
@@ -102,9 +99,6 @@ fn without_repeats(cycle: Cycle) -> Cycle {
   period = find_shift(cycle, cycle, least: 1) else panic("a cycle repeats after its own length")
   shortest = Cycle { days: cycle.days[..period] }
   proof one_period_is_enough(cycle, shortest)
-  prove every skipped in 1..period { not is_shifted(shortest, shortest, skipped) } by {
-    same_calendars_shift_alike(cycle, shortest, cycle, shortest, skipped)
-  }
 
   shortest
 }

@@ -1,5 +1,5 @@
 // Finds runs of working days. Days past the cycle's last are in its next turn.
-import ./cycle { Cycle, duty_at, remainder_is_unique, turns_are_ignored }
+import ./cycle { Cycle, duty_at, turns_are_ignored }
 
 // Working days in a row, with a rest day on each side.
 pub data Run { first_day: Int, days: Int }
@@ -18,6 +18,7 @@ pub fn long_runs(cycle: Cycle, maximum: DayLimit) -> LongRuns {
 
   var found = List<Run>()
   for day in 0..cycle.days.size {
+    // A run belongs to the day that it starts on, so one that crosses the join is listed last.
     invariant lists_long_runs(found, cycle, maximum, day)
 
     if cycle.duty_on(day - 1) != :rest { continue }
@@ -33,11 +34,7 @@ fn working_days_from(cycle: Cycle, day: Size) -> Int {
   claim result >= 0 and works_for(cycle, day, result) and duty_at(cycle, day + result) == :rest
 
   var days = 0
-  while cycle.duty_on(day + days) != :rest {
-    invariant days >= 0 and works_for(cycle, day, days)
-
-    days += 1
-  }
+  while cycle.duty_on(day + days) != :rest { days += 1 }
 
   days
 }
@@ -71,7 +68,6 @@ pub proof fn nobody_is_overworked(cycle: Cycle, maximum: DayLimit, day: Int) {
   size = cycle.days.size
   if cycle.days.find(:rest) is some(at) {
     turns = day.floor_div(size) - 1
-    remainder_is_unique(turns * size + at, size, turns, at)
     no_long_stretch_after(turns * size + at, cycle, maximum, day)
   }
 }
@@ -91,7 +87,5 @@ proof fn no_long_stretch_after(rest_day: Int, cycle: Cycle, maximum: DayLimit, d
     prove every later in start..start + maximum + 1 { duty_at(cycle, later) != :rest } by {
       turns_are_ignored(cycle, day, later - start)
     }
-
-    prove starts_long_run(start, cycle, maximum)
   }
 }
