@@ -15,9 +15,16 @@ pub spec fn agree_on(day: AnyDay, first: Cycle, second: Cycle, skipped: Int) -> 
   duty_at(second, day.number) == duty_at(first, day.number + skipped)
 }
 
+// Whether `skipped` names a day of `first`, and it's the earliest on which `second` starts.
+pub spec fn is_earliest_start(first: Cycle, second: Cycle, skipped: Int) -> Bool {
+  0 <= skipped < first.days.size
+    and is_shifted(first, second, skipped)
+    and every earlier in 0..skipped { not is_shifted(first, second, earlier) }
+}
+
 // Returns how many days into `first` the pattern `second` starts, or none if the rotations differ.
 pub fn find_start(first: Cycle, second: Cycle) -> Int? {
-  claim if result is some(skipped) { is_shifted(first, second, skipped) }
+  claim if result is some(skipped) { is_earliest_start(first, second, skipped) }
   claim if result is none {
     every skipped: Int { not is_shifted(first, second, skipped) }
   }
@@ -94,7 +101,7 @@ spec fn has_no_repeats(cycle: Cycle) -> Bool {
 // Returns the shortest cycle that gives the same calendar, such as E R for E R E R.
 fn without_repeats(cycle: Cycle) -> Cycle {
   claim is_shifted(cycle, result, 0)
-  claim has_no_repeats(result)
+  claim has_no_repeats(result), result.days.size <= cycle.days.size
 
   period = find_shift(cycle, cycle, least: 1) else panic("a cycle repeats after its own length")
   shortest = Cycle { days: cycle.days[..period] }
