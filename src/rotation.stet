@@ -1,7 +1,7 @@
 // Recognizes one rotation, wherever it starts and however many times it's written out.
 import ./cycle { Cycle, Duty, duty_at, turns_are_ignored }
 
-part proofs/rotation
+part proofs/rotation, proofs/standard
 
 // Any day at all, past or future, with no limit on its number.
 pub spec data AnyDay { number: Int }
@@ -50,41 +50,94 @@ pub fn find_start(first: Cycle, second: Cycle) -> Int? {
 // A rotation in its standard form, and how many days into the original cycle that starts.
 pub data Standard { cycle: Cycle, skipped: Size }
 
+// The letters of one turn of the cycle, from any day on.
+pub spec fn letters_from(cycle: Cycle, start: Int) -> [u8] {
+  range_list(0, cycle.days.size).map(day => u8(duty_at(cycle, start + day).letter))
+}
+
+// Whether no starting point gives letters that come earlier in alphabetical order.
+pub spec fn comes_first(cycle: Cycle, start: Int) -> Bool {
+  every other in 0..cycle.days.size {
+    not letters_from(cycle, other).less(letters_from(cycle, start))
+  }
+}
+
+pub spec fn has_no_repeats(cycle: Cycle) -> Bool {
+  every skipped in 1..cycle.days.size { not is_shifted(cycle, cycle, skipped) }
+}
+
+pub spec fn is_standard(cycle: Cycle) -> Bool { has_no_repeats(cycle) and comes_first(cycle, 0) }
+
 // Returns the rotation written out once, from the day that puts it first in alphabetical order.
 pub fn standardize(cycle: Cycle) -> Standard {
-  claim is_shifted(cycle, result.cycle, result.skipped)
+  claim is_earliest_start(cycle, result.cycle, result.skipped)
+  claim is_standard(result.cycle)
 
   shortest = without_repeats(cycle)
   skipped = alphabetical_start(shortest)
   turned = starting_at(shortest, skipped)
+  proof turning_makes_standard(shortest, turned, skipped)
+  prove every earlier in 0..skipped { not is_shifted(cycle, turned, earlier) } by {
+    prove is_shifted(cycle, turned, earlier) == is_shifted(shortest, turned, earlier)
+  }
+
   Standard { cycle: turned, skipped }
+}
+
+// Two cycles are called the same exactly when they have the same standard form.
+pub proof fn one_rotation_has_one_standard(first: Cycle, second: Cycle) {
+  claim (find_start(first, second) is not none)
+    == (standardize(first).cycle == standardize(second).cycle)
+
+  a = standardize(first)
+  b = standardize(second)
+  if find_start(first, second) is some(skipped) {
+    shifts_reverse(first, a.cycle, a.skipped)
+    shifts_add(a.cycle, first, second, -a.skipped, skipped)
+    shifts_add(a.cycle, second, b.cycle, skipped - a.skipped, b.skipped)
+    standards_are_equal(a.cycle, b.cycle, skipped - a.skipped + b.skipped)
+  } else if a.cycle == b.cycle {
+    shifts_reverse(second, b.cycle, b.skipped)
+    shifts_add(first, a.cycle, second, a.skipped, -b.skipped)
+  }
 }
 
 // Compares two candidates day by day. If one loses after `matched` equal days, so does every start
 // within those days, so it can jump past them all. That keeps the time linear.
 fn alphabetical_start(cycle: Cycle) -> Size {
+  proved require has_no_repeats(cycle)
+  claim result < cycle.days.size and comes_first(cycle, result)
+
   size = cycle.days.size
+  spec winner = first_start_below(cycle, size)
   var best = 0, rival = 1, matched = 0
   while rival < size and matched < size {
+    invariant 0 <= best < rival and 0 <= matched <= size
+    invariant winner == best or winner >= rival
+    invariant match_for(cycle, best, rival, matched)
+
     ours = cycle.duty_on(best + matched).letter
     theirs = cycle.duty_on(rival + matched).letter
     if ours == theirs {
       matched += 1
     } else if ours < theirs {
+      proof loser_is_passed_over(cycle, best, rival, matched, winner)
       rival += matched + 1
       matched = 0
     } else {
+      proof loser_is_passed_over(cycle, rival, best, matched, winner)
       best = max(best + matched + 1, rival)
       rival = best + 1
       matched = 0
     }
   }
 
+  proof if matched == size { whole_match_is_repeat(cycle, best, rival) }
   best
 }
 
 fn starting_at(cycle: Cycle, skipped: Size) -> Cycle {
-  claim is_shifted(cycle, result, skipped)
+  claim is_shifted(cycle, result, skipped), result.days.size == cycle.days.size
 
   turned = Cycle { days: List.filled_by(cycle.days.size, day => cycle.duty_on(day + skipped)) }
   prove every day: AnyDay { agree_on(day, cycle, turned, skipped) } by {
@@ -92,10 +145,6 @@ fn starting_at(cycle: Cycle, skipped: Size) -> Cycle {
   }
 
   turned
-}
-
-spec fn has_no_repeats(cycle: Cycle) -> Bool {
-  every skipped in 1..cycle.days.size { not is_shifted(cycle, cycle, skipped) }
 }
 
 // Returns the shortest cycle that gives the same calendar, such as E R for E R E R.
