@@ -24,13 +24,12 @@ pub fn untimed_shift(cycle: Cycle, times: ShiftTimes) -> Duty? {
 // Returns the rests of less than `minimum` minutes that follow the shifts of one turn, in order.
 pub fn short_rests(cycle: Cycle, times: ShiftTimes, minimum: Int) -> List<Rest> {
   require untimed_shift(cycle, times) is none
-  claim every rest in result { is_measured(rest, cycle, times) and rest.minutes < minimum }
-  claim every day in 0..cycle.days.size {
-    result.any(rest => rest.day == day) or is_rested_after(day, cycle, times, minimum)
-  }
+  claim lists_short_rests(result, cycle, times, minimum, cycle.days.size)
 
   var found = List<Rest>()
   for day in 0..cycle.days.size {
+    invariant lists_short_rests(found, cycle, times, minimum, day)
+
     if short_rest_after(day, cycle, times, minimum) is some(rest) { found.push(rest) }
   }
 
@@ -54,6 +53,24 @@ fn short_rest_after(day: Size, cycle: Cycle, times: ShiftTimes, minimum: Int) ->
   next_start = times[cycle.duty_on(next_day)].start
   minutes = (next_day - end_day) * minutes_per_day + next_start - worked.end
   if minutes < minimum { Rest { day, next_day, minutes } } else { none }
+}
+
+// Whether `rests` has just the short rests that follow the days from 0 up to `end`, once each and
+// in order.
+pub spec fn lists_short_rests(
+  rests: [Rest],
+  cycle: Cycle,
+  times: ShiftTimes,
+  minimum: Int,
+  end: Int,
+) -> Bool {
+  every rest in rests {
+    0 <= rest.day < end and is_measured(rest, cycle, times) and rest.minutes < minimum
+  }
+    and every at in 1..rests.size { rests[at - 1].day < rests[at].day }
+    and every day in 0..end {
+      rests.any(rest => rest.day == day) or is_rested_after(day, cycle, times, minimum)
+    }
 }
 
 // Whether the rest is between two shifts with none between them, and has the right length.

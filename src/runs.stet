@@ -53,11 +53,16 @@ pub spec fn starts_long_run(day: Int, cycle: Cycle, maximum: Int) -> Bool {
   duty_at(cycle, day - 1) == :rest and works_for(cycle, day, maximum + 1)
 }
 
-// Whether `runs` has only long runs, and has all of those that start before the day `end`.
+// Whether `runs` has just the long runs that start on the days from 0 up to `end`, once each and in
+// order.
 pub spec fn lists_long_runs(runs: [Run], cycle: Cycle, maximum: Int, end: Int) -> Bool {
-  every run in runs { is_whole_run(run, cycle) and run.days > maximum } and every day in 0..end {
-    if starts_long_run(day, cycle, maximum) { runs.any(run => run.first_day == day) }
+  every run in runs {
+    0 <= run.first_day < end and is_whole_run(run, cycle) and run.days > maximum
   }
+    and every at in 1..runs.size { runs[at - 1].first_day < runs[at].first_day }
+    and every day in 0..end {
+      if starts_long_run(day, cycle, maximum) { runs.any(run => run.first_day == day) }
+    }
 }
 
 // If nothing is reported, then nobody works more than `maximum` days in a row, from any day on.
