@@ -31,3 +31,6 @@ pub fn Cycle.duty_on(self, day: Int) -> Duty {
 pub proof fn turns_are_ignored(cycle: Cycle, day: Int, later: Int) {
   claim duty_at(cycle, day.floor_mod(cycle.days.size) + later) == duty_at(cycle, day + later)
 }
+
+// Any day at all, past or future, with no limit on its number.
+pub spec data AnyDay { number: Int }

@@ -129,6 +129,12 @@ fn rewrite(file: cli.FileOrDash) -> u8 {
 }
 
 fn check_limits(file: cli.FileOrDash) -> u8 {
+  // The exit code is 0 if the roster that was read keeps its limits, and 1 if it doesn't.
+  claim if succeeds {
+    last roster_file.parse_with_rules returned parsed
+      and result == if report.keeps_limits(parsed.0.cycle, parsed.1) { 0 } else { 1 }
+  }
+
   source = read_source(file)
   (roster, rules) = roster_file.parse_with_rules(source) catch e { fail bad_file(file, e.message) }
   problems = report.problems(roster.cycle, rules)

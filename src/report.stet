@@ -1,15 +1,40 @@
 // Checks a cycle against the office's limits, and puts what it finds in words.
-import ./cycle { Cycle }
-import ./rests { Rest }
+import ./cycle { AnyDay, Cycle }
+import ./rests { Rest, is_rested_after }
 import ./roster { Rules }
-import ./runs { Run }
+import ./runs { LongRuns, Run, works_for }
+
+part proofs/report
+
+// Whether someone who follows the cycle is never, on any day past or future, called back too soon
+// or kept at work too long.
+pub spec fn keeps_limits(cycle: Cycle, rules: Rules) -> Bool {
+  every day: AnyDay { keeps_limits_on(day, cycle, rules) }
+}
+
+pub spec fn keeps_limits_on(day: AnyDay, cycle: Cycle, rules: Rules) -> Bool {
+  is_rested_after(day.number, cycle, rules.times, rules.min_rest)
+    and not works_for(cycle, day.number, rules.max_run + 1)
+}
 
 // Returns a line for each short rest and each long run. Every crew works the whole cycle, so each
 // line applies to all of them.
 pub fn problems(cycle: Cycle, rules: Rules) -> List<Text> {
-  short =
-    rests.short_rests(cycle, rules.times, rules.min_rest).map(rest => describe_rest(rest, cycle))
-  long: List<Text> = match runs.long_runs(cycle, rules.max_run) {
+  require rests.untimed_shift(cycle, rules.times) is none
+  claim result.is_empty() == keeps_limits(cycle, rules)
+  claim result.size
+    == rests.short_rests(cycle, rules.times, rules.min_rest).size
+      + match runs.long_runs(cycle, rules.max_run) {
+        :endless => 1
+        :found(found) => found.size
+      }
+
+  short_rests = rests.short_rests(cycle, rules.times, rules.min_rest)
+  long_runs = runs.long_runs(cycle, rules.max_run)
+  proof findings_decide(cycle, rules, short_rests, long_runs)
+
+  short = short_rests.map(rest => describe_rest(rest, cycle))
+  long: List<Text> = match long_runs {
     :endless => ["Long run: the cycle has no rest day, so the work never ends."]
     :found(found) => found.map(run => describe_run(run, cycle))
   }

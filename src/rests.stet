@@ -1,6 +1,6 @@
 // Measures the rest between one shift and the next. Days past the cycle's last are in its next
 // turn.
-import ./cycle { Cycle, Duty, duty_at }
+import ./cycle { AnyDay, Cycle, Duty, duty_at, turns_are_ignored }
 
 const minutes_per_day = 24 * 60
 
@@ -46,7 +46,11 @@ fn short_rest_after(day: Size, cycle: Cycle, times: ShiftTimes, minimum: Int) ->
   if cycle.duty_on(day) == :rest { return none }
 
   var next_day = day + 1
-  while cycle.duty_on(next_day) == :rest { next_day += 1 }
+  while cycle.duty_on(next_day) == :rest {
+    invariant day < next_day and is_off_between(cycle, day, next_day)
+
+    next_day += 1
+  }
 
   worked = times[cycle.duty_on(day)]
   end_day = if worked.ends_next_day() { day + 1 } else { day }
@@ -83,11 +87,19 @@ pub spec fn is_measured(rest: Rest, cycle: Cycle, times: ShiftTimes) -> Bool {
 
 // Whether no shift at all, on any later day, starts too soon after this day's.
 pub spec fn is_rested_after(day: Int, cycle: Cycle, times: ShiftTimes, minimum: Int) -> Bool {
-  every later: Int {
-    if later > day and minutes_between(cycle, times, day, later) is some(minutes) {
-      minutes >= minimum
-    }
-  }
+  every later: AnyDay { not is_too_soon(later, day, cycle, times, minimum) }
+}
+
+pub spec fn is_too_soon(
+  later: AnyDay,
+  day: Int,
+  cycle: Cycle,
+  times: ShiftTimes,
+  minimum: Int,
+) -> Bool {
+  later.number > day
+    and minutes_between(cycle, times, day, later.number) is some(minutes)
+    and minutes < minimum
 }
 
 pub spec fn is_off_between(cycle: Cycle, day: Int, later: Int) -> Bool {
@@ -104,4 +116,26 @@ pub spec fn minutes_between(cycle: Cycle, times: ShiftTimes, day: Int, later: In
   // A shift lasts until the clock next shows its end time.
   length = (first.end - first.start - 1).floor_mod(1440) + 1
   (later * 1440 + second.start) - (day * 1440 + first.start + length)
+}
+
+// If nothing is reported, then every shift has its full rest after it, on any day.
+pub proof fn nobody_is_called_back_early(cycle: Cycle, times: ShiftTimes, minimum: Int, day: Int) {
+  require lists_short_rests([], cycle, times, minimum, cycle.days.size)
+  claim is_rested_after(day, cycle, times, minimum)
+
+  rest_comes_round(day, cycle, times, minimum)
+}
+
+// A shift is followed by the same rest in every turn of the cycle.
+proof fn rest_comes_round(day: Int, cycle: Cycle, times: ShiftTimes, minimum: Int) {
+  require is_rested_after(day.floor_mod(cycle.days.size), cycle, times, minimum)
+  claim is_rested_after(day, cycle, times, minimum)
+
+  start = day.floor_mod(cycle.days.size)
+  turns_are_ignored(cycle, day, 0)
+  prove every later: AnyDay { not is_too_soon(later, day, cycle, times, minimum) } by {
+    turns_are_ignored(cycle, day, later.number - day)
+    moved = AnyDay { number: start + later.number - day }
+    prove not is_too_soon(moved, start, cycle, times, minimum)
+  }
 }

@@ -1,8 +1,8 @@
 // What an office says about one rotation, and who works what as a result.
 import time { Date }
-import ./cycle { Cycle, Duty, duty_at, turns_are_ignored }
+import ./cycle { AnyDay, Cycle, Duty, duty_at, turns_are_ignored }
 import ./rests { ShiftTimes }
-import ./rotation { AnyDay, Standard, is_shifted }
+import ./rotation { Standard, is_shifted }
 import ./runs { DayLimit }
 
 // `offset` is how many days into the cycle the crew is on the roster's start date.

@@ -1,10 +1,7 @@
 // Recognizes one rotation, wherever it starts and however many times it's written out.
-import ./cycle { Cycle, Duty, duty_at, turns_are_ignored }
+import ./cycle { AnyDay, Cycle, Duty, duty_at, turns_are_ignored }
 
 part proofs/rotation, proofs/standard
-
-// Any day at all, past or future, with no limit on its number.
-pub spec data AnyDay { number: Int }
 
 // Whether following `second` from its start is following `first` with `skipped` days left out.
 pub spec fn is_shifted(first: Cycle, second: Cycle, skipped: Int) -> Bool {
