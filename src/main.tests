@@ -25,6 +25,7 @@ test "expand prints each day, or says where the pattern is wrong" with scenarios
   with_tool(() => {
     expect run_command("expand '(2E N)x2 R'") == printed("E E N E E N R")
     expect run_command("expand '2E 2D'") == refused("pattern, character 5: expected E, L, N or R")
+    expect run_command("expand '(E)×2 é'") == refused("pattern, character 7: expected E, L, N or R")
   })
 }
 

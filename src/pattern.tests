@@ -12,6 +12,17 @@ test "counts and groups expand" {
   expect letters("(E)x2 3R") == "EERRR"
 }
 
+test "groups side by side repeat separately" {
+  expect letters("(E R)x2 (L N)x3") == "ERERLNLNLN"
+  expect letters("((E)x2(L R)x2)x2(N)x1") == "EELRLREELRLRN"
+}
+
+test "every digit of a count is read" {
+  count = each(9, 10, 11, 99, 100, 255, 256, 1000, 65_537)
+  expect letters("{count}E R") == "E".repeat(count) + "R"
+  expect letters("(L R)x0{count}") == "LR".repeat(count)
+}
+
 test "a mistake is reported where it is" {
   expect mistake("") == "1: the pattern has no days"
   expect mistake("2E 2D") == "5: expected E, L, N or R"
@@ -50,6 +61,55 @@ test "a pattern expands to the days that it was built from" (edits: [Edit; 7]) {
   }
 
   expect letters(text) == expected
+}
+
+type BlockDays = Int where 1 <= it <= 120
+type Repeats = Int where 1 <= it <= 12
+type Block { days: BlockDays, duty: Duty }
+
+// Two items side by side, which are a group if they have a repeat.
+type Pair<T> { first: T, second: T, times: Repeats? }
+type Style { is_tight: Bool, is_lower: Bool, has_times_sign: Bool }
+
+// A pattern, and a letter for each day that it stands for.
+type Sample { text: Text, days: Text }
+
+fn Style.block(self, block: Block) -> Sample {
+  count = if block.days == 1 and @is_tight { "" } else { "{block.days}" }
+  letter = if @is_lower { block.duty.symbol().lower_ascii() } else { block.duty.symbol() }
+  Sample { text: "{count}{letter}", days: block.duty.symbol().repeat(block.days) }
+}
+
+fn Style.pair<T>(self, pair: Pair<T>, write: fn(T) -> Sample) -> Sample {
+  first = write(pair.first)
+  second = write(pair.second)
+  needs_space = first.text[first.text.size - 1].is_digit() and not second.text.starts_with("(")
+  text = "{first.text}{if @is_tight and not needs_space { "" } else { " " }}{second.text}"
+  days = first.days + second.days
+  times = pair.times else return Sample { text, days }
+  sign = if @has_times_sign { "×" } else if @is_lower { "x" } else { "X" }
+  Sample {
+    text: if @is_tight { "({text}){sign}{times}" } else { "( {text} ) {sign}\t{times}" },
+    days: days.repeat(times),
+  }
+}
+
+type Shape = Pair<Pair<Pair<Block>>>
+
+fn Style.sample(self, shape: Shape) -> Sample {
+  @pair(shape, outer => @pair(outer, inner => @pair(inner, block => @block(block))))
+}
+
+test "groups beside and inside each other expand in any style" (shape: Shape, style: Style) {
+  sample = style.sample(shape)
+  expect parse(sample.text).days.map(duty => u8(duty.letter)) == sample.days.bytes
+}
+
+test "a stray character is reported where it is" (shape: Shape, style: Style, position: u16) {
+  text = style.sample(shape).text
+  before = text.first_bytes(Int(position) % (text.size + 1))
+  expect mistake("{before}?{text[before.size..]}")
+    .starts_with("{before.char_count() + 1}: expected")
 }
 
 test "no text makes the parser panic" (text: Text) { _ = mistake(text) }
