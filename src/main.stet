@@ -88,6 +88,12 @@ fn expand(text: Str) -> u8 {
 }
 
 fn compare(first_text: Str, second_text: Str) -> u8 {
+  // The exit code is 0 if the two patterns are one rotation, and 1 if they aren't.
+  spec start = rotation.find_start(pattern.parse(first_text), pattern.parse(second_text))
+  claim if succeeds {
+    result == if start is none { 1 } else { 0 }
+  }
+
   first = read_pattern(first_text, "first pattern")
   second = read_pattern(second_text, "second pattern")
   skipped = rotation.find_start(first, second) else {

@@ -1,5 +1,6 @@
 // These tests run the real main on a simulated machine.
 import server/scenarios { CommandResult, run_command }
+import ./cycle { Duty }
 
 const depot = """
   pattern N R 2E  # winter
@@ -53,6 +54,31 @@ test "standard prints the pattern, and where it starts" with scenarios {
       == printed("5E 2R (2E 2L 2N 4R)x3\nIt starts on day 31 of the given pattern.")
     expect run_command("standard REEREE")
       == printed("2E R\nIt starts on day 2 of the given pattern.")
+  })
+}
+
+fn word(days: [Duty]) -> Text { days.map(duty => duty.symbol()).join("") }
+
+test "same and standard name the day that turning the letters finds" (
+  others: List<Duty>,
+  last: Duty,
+  cut: u16,
+) with scenarios {
+  given = word(others + [last])
+  turns = List.filled_by(given.size, day => "{given[day..]}{given[..day]}")
+  turned = turns[Int(cut) % turns.size]
+  least = turns.sorted()[0]
+  turned_day = 1 + (turns.find(turned) else panic("it's one of the turns"))
+  least_day = 1 + (turns.find(least) else panic("it's one of the turns"))
+
+  with_tool(() => {
+    expect run_command("same {given} '({turned})x2'")
+      == printed("The same rotation: the second starts on day {turned_day} of the first.")
+
+    standard = run_command("standard '({turned})x2'").stdout.lines()[0]
+    expect word(pattern.parse(standard).days) == least[..Set.of(turns).size]
+    expect run_command("standard {given}")
+      == printed("{standard}\nIt starts on day {least_day} of the given pattern.")
   })
 }
 
