@@ -128,6 +128,11 @@ fn print_cover(file: cli.FileOrDash, options: CoverOptions) -> u8 {
 }
 
 fn rewrite(file: cli.FileOrDash) -> u8 {
+  // What's printed is the text that was read back, byte for byte.
+  claim if succeeds {
+    last roster_file.standardize returned text and io.printed() == text.bytes
+  }
+
   source = read_source(file)
   rewritten = roster_file.standardize(source) catch e { fail bad_file(file, e.message) }
   Console.print(rewritten.trim_suffix("\n"))

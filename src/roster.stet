@@ -40,12 +40,23 @@ pub proof fn every_crew_is_counted_once(roster: Roster, day: Day) {
 
 // Returns the roster on its standard pattern, with offsets that make up for the new starting point.
 pub fn Roster.standardized(self) -> Roster {
-  claim result.start == @start and result.crews.size == @crews.size
-  claim every at, crew in @crews { keeps_calendar(crew, @cycle, result.crews[at], result.cycle) }
+  claim is_standardized(self, result)
 
   standard = rotation.standardize(@cycle)
   crews = @crews.map(crew => crew.moved(@cycle, standard))
   Roster { ..self, cycle: standard.cycle, crews }
+}
+
+// Whether `moved` is on the standard cycle, and has the same crews, each with its old calendar and
+// an offset within that cycle.
+pub spec fn is_standardized(roster: Roster, moved: Roster) -> Bool {
+  rotation.is_standard(moved.cycle)
+    and moved.start == roster.start
+    and moved.crews.size == roster.crews.size
+    and every at, crew in roster.crews {
+      keeps_calendar(crew, roster.cycle, moved.crews[at], moved.cycle)
+    }
+    and every crew in moved.crews { 0 <= crew.offset < moved.cycle.days.size }
 }
 
 pub spec fn keeps_calendar(crew: Crew, cycle: Cycle, moved: Crew, new_cycle: Cycle) -> Bool {
@@ -56,7 +67,7 @@ pub spec fn keeps_calendar(crew: Crew, cycle: Cycle, moved: Crew, new_cycle: Cyc
 
 fn Crew.moved(self, from: Cycle, to: Standard) -> Crew {
   proved require is_shifted(from, to.cycle, to.skipped)
-  claim keeps_calendar(self, from, result, to.cycle)
+  claim keeps_calendar(self, from, result, to.cycle), 0 <= result.offset < to.cycle.days.size
 
   ahead = @offset.floor_mod(from.days.size) - to.skipped
   offset = ahead.floor_mod(to.cycle.days.size)

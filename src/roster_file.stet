@@ -6,7 +6,7 @@ import ./compact
 import ./cycle { Cycle, Duty }
 import ./pattern
 import ./rests { Hours, MinuteOfDay, ShiftTimes }
-import ./roster { Crew, Roster, Rules }
+import ./roster { Crew, Roster, Rules, is_standardized }
 import ./runs { DayLimit }
 
 // What's wrong with a roster file, and where.
@@ -189,9 +189,27 @@ fn Draft.mistake(self, offset: Size, problem: Str) -> Mistake {
 }
 
 // Returns the file with the standard pattern and offsets to match. All else stays as it was
-// written.
+// written, but for a line break at the end if there was none.
 pub fn standardize(source: Str) -> Text {
+  // This rests on the check below, since the editing of the text isn't proved.
+  claim if succeeds {
+    is_standardized(parse(source), parse(result)) and result.ends_with("\n")
+  }
+
+  claim if parse(source) succeeds { succeeds }
+
   roster = parse(source).standardized()
+  var text = with_roster(source, roster)
+  if not text.ends_with("\n") { text.add("\n") }
+
+  // Crews will work to this file, so a slip in the editing must never get out.
+  reread = parse(text) catch _ { panic("the rewritten roster can't be read") }
+  if reread != roster { panic("the rewritten roster reads back differently") }
+  text
+}
+
+// Puts a roster's pattern and offsets in place of those in a valid file that has the same crews.
+fn with_roster(source: Str, roster: Roster) -> Text {
   var output = "", copied = 0, crews_seen = 0
   for line in split_lines(source) {
     last = line.values[line.values.size - 1]
