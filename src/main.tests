@@ -1,6 +1,7 @@
 // These tests run the real main on a simulated machine.
 import server/scenarios { CommandResult, run_command }
 import ./cycle { Duty }
+import ./plain_dates { Month, Year, first_of }
 
 const depot = """
   pattern N R 2E  # winter
@@ -132,6 +133,102 @@ test "cover counts the crews on each shift, including two with one offset" with 
     expect run_command("cover depot --from 2027-01-03 --days 1").stdout
       .ends_with("Rest\nSun 2027-01-03      2     0      0     1\n")
   })
+}
+
+// A roster, and the dates to show of it, as plain_dates counts them.
+type Viewing { letters: Text, offsets: List<Int>, start: Int, from: Int?, days: Int? }
+
+fn Viewing.run(self, command: Str) -> CommandResult {
+  var roster = "pattern {@letters}\nstart {plain_dates.text(@start)}\n", options = ""
+  for at, offset in @offsets { roster.add("crew C{at} {offset}\n") }
+  if @from is some(date) { options.add(" --from {plain_dates.text(date)}") }
+  if @days is some(days) { options.add(" --days {days}") }
+  run_command("{command} -{options}", input: roster)
+}
+
+// Returns the words of each row that a command prints.
+fn Viewing.table(self, command: Str) -> List<List<Text>> {
+  ran = @run(command)
+  expect ran.exit_code == 0
+  ran.stdout.lines().map(line => line.words().map(cell => "{cell}"))
+}
+
+fn Viewing.letter(self, offset: Int, date: Int) -> Text {
+  at = (offset % @letters.size + date - @start).floor_mod(@letters.size)
+  @letters[at..at + 1]
+}
+
+// Sets the calendar against the pattern, and then the counts and one crew's calendar against that.
+fn Viewing.expect_agreement(self) {
+  first = @from else @start
+  days = @days else @letters.size
+  if plain_dates.is_past_9999(first + days - 1) {
+    for command in ["calendar", "cover"] {
+      expect @run(command)
+        == refused("the dates would run past the year 9999, so give fewer --days")
+    }
+
+    return
+  }
+
+  duties = @table("calendar")
+  counts = @table("cover")
+  last_crew = @table("calendar --crew c{@offsets.size - 1}")
+  expect [duties.size, counts.size, last_crew.size] == [days + 1; 3]
+  expect duties[0][1..] == List.filled_by(@offsets.size, at => "C{at}")
+  expect counts[0] == ["Date", "Early", "Late", "Night", "Rest"]
+  for row in 1..=days {
+    date = first + row - 1
+    label: List<Text> = [plain_dates.weekday(date), plain_dates.text(date)]
+    expect duties[row] == label + @offsets.map(offset => @letter(offset, date))
+
+    cells = duties[row][2..]
+    expect counts[row]
+      == label + ["E", "L", "N", "R"].map(letter => "{cells.count(cell => cell == letter)}")
+    expect last_crew[row] == label + cells.last_items(1)
+  }
+}
+
+type DaysIn = Int where 0 <= it <= 30
+type DrawnDate { year: Year, month: Month, days_in: DaysIn }
+type DaysShown = Int where 1 <= it <= 70
+
+fn DrawnDate.number(self) -> Int { first_of(@year, @month) + @days_in }
+
+test "calendar and cover agree with the pattern and each other, on any dates" (
+  cycle: Cycle,
+  offset: Int,
+  other_offsets: List<Int>,
+  start: DrawnDate,
+  from: DrawnDate?,
+  days: DaysShown?,
+) with scenarios {
+  viewing = Viewing {
+    letters: word(cycle.days),
+    offsets: other_offsets + [offset],
+    start: start.number(),
+    from: from.map(date => date.number()),
+    days,
+  }
+
+  with_tool(() => viewing.expect_agreement())
+}
+
+// There are enough crews for a count to have two digits.
+fn office_viewing(start: Int, from: Int, days: Int) -> Viewing {
+  letters = "EELLNNRRRR".repeat(3) + "EEEEERR"
+  Viewing { letters, offsets: List.filled_by(30, at => 8 * at - 40), start, from, days }
+}
+
+test "they agree across the end of February, with or without a leap day" with scenarios {
+  from = first_of(each(0, 1900, 2000, 2027, 2028, 2100, 2400, 9996), 2) + 26
+  with_tool(() => office_viewing(first_of(2027, 1), from, days: 5).expect_agreement())
+}
+
+test "they agree from one end of the calendar to the other, and stop there" with scenarios {
+  last = first_of(9999, 12) + 30
+  viewing = office_viewing(each(0, last), each(0, last - 1), days: each(2, 3))
+  with_tool(() => viewing.expect_agreement())
 }
 
 test "rewrite adjusts the offsets, and the calendar stays the same" with scenarios {
