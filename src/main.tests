@@ -2,6 +2,7 @@
 import server/scenarios { CommandResult, run_command }
 import ./cycle { Duty }
 import ./plain_dates { Month, Year, first_of }
+import ./rests { Hours }
 
 const depot = """
   pattern N R 2E  # winter
@@ -281,6 +282,82 @@ test "check lists each problem, and exits with 1" with scenarios {
   with_tool(() => {
     expect check_pattern("2E N E 2R 3L") == printed(broken, exit_code: 1)
     expect check_pattern("E") == printed(endless, exit_code: 1)
+  })
+}
+
+type RestLimit = Int where 0 <= it <= 4 * 1440
+type RunLimit = Int where 1 <= it <= 8
+
+// The shifts are E, L and N, in that order.
+type Office { cycle: Cycle, shifts: [Hours; 3], min_rest: RestLimit, max_run: RunLimit }
+
+fn clock(minute: Int) -> Text { "{(minute / 60).zero_pad(2)}:{(minute % 60).zero_pad(2)}" }
+
+fn Office.file(self) -> Text {
+  var file = "pattern {word(@cycle.days)}\nstart 2027-01-04\ncrew A 3\n"
+  for at, shift in @shifts {
+    file.add("shift {"ELN"[at..at + 1]} {clock(shift.start)}-{clock(shift.end)}\n")
+  }
+
+  file + "min-rest {@min_rest / 60}h{@min_rest % 60}m\nmax-run {@max_run}\n"
+}
+
+fn Office.day_name(self, day: Int) -> Text {
+  size = @cycle.days.size
+  "day {day % size + 1}{" of the next cycle".repeat(day / size)}"
+}
+
+// Lays the shifts of two turns on one clock, and measures between each and the next.
+fn Office.short_rest_lines(self) -> List<Text> {
+  days = @cycle.days + @cycle.days
+  worked = List.filled_by(days.size, day => day).filter(day => days[day] != :rest)
+  var lines = List<Text>()
+  for at, day in worked[..worked.size / 2] {
+    next = worked[at + 1]
+    shift = @shifts[Int(days[day])]
+    var end = day * 1440 + shift.start + 1
+    while end % 1440 != shift.end { end += 1 }
+    gap = next * 1440 + @shifts[Int(days[next])].start - end
+    if gap >= @min_rest { continue }
+
+    length =
+      "{if gap < 0 { "an overlap of " } else { "" }}{gap.abs().with_noun("minute", "minutes")}"
+    ends = [day, next].map(each => "{days[each].symbol()} on {@day_name(each)}")
+    lines.push("Short rest: {length} between {ends.join(" and ")}.")
+  }
+
+  lines
+}
+
+// Splits three turns at their rest days, and keeps the runs that start in the middle one.
+fn Office.long_run_lines(self) -> List<Text> {
+  letters = word(@cycle.days)
+  if not letters.has('R') {
+    return ["Long run: the cycle has no rest day, so the work never ends."]
+  }
+
+  var lines = List<Text>(), day = -letters.size
+  for work in letters.repeat(3).split('R') {
+    if 0 <= day < letters.size and work.size > @max_run {
+      span = "from {@day_name(day)} to {@day_name(day + work.size - 1)}"
+      lines.push("Long run: {work.size.with_commas()} days of work {span}.")
+    }
+
+    day += work.size + 1
+  }
+
+  lines
+}
+
+test "check prints what a plain model finds, for any times and limits" (office: Office)
+    with scenarios {
+  expected = office.short_rest_lines() + office.long_run_lines()
+  with_tool(() => {
+    ran = run_command("check -", input: office.file())
+    lines = ran.stdout.lines().map(line => "{line}")
+    expect lines[..lines.size - 1] == expected
+    expect lines[lines.size - 1].starts_with("{expected.size.with_commas()} problem")
+    expect ran.exit_code == if expected.is_empty() { 0 } else { 1 }
   })
 }
 
