@@ -1,5 +1,5 @@
 // These tests run the real main on a simulated machine.
-import server/scenarios { CommandResult, run_command }
+import server/scenarios { CommandResult, run_command, write_file }
 import ./cycle { Duty }
 import ./plain_dates { Month, Year, first_of }
 import ./rests { Hours }
@@ -116,6 +116,8 @@ test "calendar refuses what it can't show" with scenarios {
     expect run_command("calendar -", input: "pattern E") == refused(`-: there is no "start" line`)
     expect run_command("calendar depot --crew D") == refused("the roster has no crew named D")
     expect run_command("calendar depot --from 9999-12-29")
+      == refused("the dates would run past the year 9999, so give fewer --days")
+    expect run_command("calendar depot --days {Int.max_value()}")
       == refused("the dates would run past the year 9999, so give fewer --days")
     expect run_command("calendar depot --days 0").exit_code == 2
   })
@@ -364,5 +366,16 @@ test "check prints what a plain model finds, for any times and limits" (office: 
 test "check refuses a roster that it can't measure" with scenarios {
   with_tool(() => {
     expect run_command("check depot") == refused(`depot: there is no "shift N" line`)
+  })
+}
+
+test "no command prints anything from a roster that's wrong at its end" with scenarios {
+  command = each("calendar", "cover", "rewrite", "check")
+  with_tool(() => {
+    expect run_command("{command} -", input: "{depot}\ncrew D x")
+      == refused("-: line 6, column 8: expected an offset in days")
+
+    write_file("latin", concat([depot, " # caf"]) + [u8(0xe9)])
+    expect run_command("{command} latin") == refused("latin: this isn't UTF-8 text")
   })
 }

@@ -128,6 +128,11 @@ test "only a check needs the times and limits" {
   expect parse_with_rules(source) fails Mistake { message: "there is no \"{setting}\" line" }
 }
 
+test "a second start or limit can't replace the first" {
+  line = each("start 2027-01-05", "min-rest 1m", "max-run 99")
+  expect mistake("{full}\n{line}") == "line 8, column 1: \"{line.cut(' ').0}\" is given twice"
+}
+
 test "a shift has to have one letter and two clock times" {
   span = each("06:00", "6-14", "24:00-06:00", "22:00-25:00", "06:60-14:00", "06:00:30-14:00")
   expect mistake("shift E {span}") == "line 1, column 9: expected HH:MM-HH:MM"
