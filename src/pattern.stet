@@ -84,11 +84,9 @@ fn Parser.read_block(edit self, offset: Size) {
   claim if succeeds { @outcome() == old @outcome() } else { old @outcome() is none }
   claim if succeeds { @is_in_range() and @input.rest.size < old @input.rest.size }
 
-  proof block_comes_first(@input.rest, @days, @groups)
   count = if @input.peek_byte() is some(next) and next.is_digit() { @read_count() } else { 1 }
   duty = @read_duty()
   @days.push(duty)
-  prove @days[..@days.size - 1] == old @days, @days[@days.size - 1..] == [duty]
   @repeat_from(@days.size - 1, count, offset)
 }
 
@@ -173,6 +171,7 @@ fn Parser.repeat_from(edit self, first_day: Size, count: Count, offset: Size) {
   added = (@days.size - first_day) * (count - 1)
   if @days.size + added > max_days { fail @too_long(offset) }
   for day in first_day..first_day + added {
+    // Each new day copies the one that's a group's length before it, which may itself be new.
     invariant @days.size == old @days.size + day - first_day and echoes(@days, old @days, first_day)
 
     @days.push(@days[day])

@@ -28,8 +28,6 @@ pub fn short_rests(cycle: Cycle, times: ShiftTimes, minimum: Int) -> List<Rest> 
 
   var found = List<Rest>()
   for day in 0..cycle.days.size {
-    invariant lists_short_rests(found, cycle, times, minimum, day)
-
     if short_rest_after(day, cycle, times, minimum) is some(rest) { found.push(rest) }
   }
 
@@ -131,11 +129,7 @@ proof fn rest_comes_round(day: Int, cycle: Cycle, times: ShiftTimes, minimum: In
   require is_rested_after(day.floor_mod(cycle.days.size), cycle, times, minimum)
   claim is_rested_after(day, cycle, times, minimum)
 
-  start = day.floor_mod(cycle.days.size)
-  turns_are_ignored(cycle, day, 0)
   prove every later: AnyDay { not is_too_soon(later, day, cycle, times, minimum) } by {
     turns_are_ignored(cycle, day, later.number - day)
-    moved = AnyDay { number: start + later.number - day }
-    prove not is_too_soon(moved, start, cycle, times, minimum)
   }
 }

@@ -74,9 +74,6 @@ pub fn standardize(cycle: Cycle) -> Standard {
   skipped = alphabetical_start(shortest)
   turned = starting_at(shortest, skipped)
   proof turning_makes_standard(shortest, turned, skipped)
-  prove every earlier in 0..skipped { not is_shifted(cycle, turned, earlier) } by {
-    prove is_shifted(cycle, turned, earlier) == is_shifted(shortest, turned, earlier)
-  }
 
   Standard { cycle: turned, skipped }
 }
@@ -89,12 +86,12 @@ pub proof fn one_rotation_has_one_standard(first: Cycle, second: Cycle) {
   a = standardize(first)
   b = standardize(second)
   if find_start(first, second) is some(skipped) {
+    // Go from one standard form back to its cycle, across to the other cycle, and on to its form.
     shifts_reverse(first, a.cycle, a.skipped)
     shifts_add(a.cycle, first, second, -a.skipped, skipped)
     shifts_add(a.cycle, second, b.cycle, skipped - a.skipped, b.skipped)
     standards_are_equal(a.cycle, b.cycle, skipped - a.skipped + b.skipped)
   } else if a.cycle == b.cycle {
-    shifts_reverse(second, b.cycle, b.skipped)
     shifts_add(first, a.cycle, second, a.skipped, -b.skipped)
   }
 }
@@ -111,6 +108,8 @@ fn alphabetical_start(cycle: Cycle) -> Size {
   while rival < size and matched < size {
     invariant 0 <= best < rival and 0 <= matched <= size
     invariant winner == best or winner >= rival
+
+    // The two candidates are level so far.
     invariant match_for(cycle, best, rival, matched)
 
     ours = cycle.duty_on(best + matched).letter

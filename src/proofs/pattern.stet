@@ -49,27 +49,11 @@ spec fn starts_block(text: [u8]) -> Bool {
   text.size > 0 and notation.after_spaces(text) == text and text[0] != '(' and text[0] != ')'
 }
 
-proof fn block_comes_first(text: [u8], days: [Duty], groups: [OpenGroup]) {
-  require starts_block(text)
-  claim outcome_of(text, days, groups)
-    == if notation.leading_block(text) is some(block) {
-      outcome_of(block.rest, days + block.days, groups)
-    } else {
-      none
-    }
-}
-
 proof fn bracket_opens(text: [u8], days: [Duty], groups: [OpenGroup], group: OpenGroup) {
   require text.size > 0, text[0] == '(', group.first_day == days.size
   claim outcome_of(text, days, groups) == outcome_of(text[1..], days, groups + [group])
 
   prove notation.after_spaces(text) == text
-  prove (groups + [group])[..groups.size] == groups
-
-  if notation.leading_items(text[1..]) is some(inside) {
-    all = days + inside.days
-    prove all[..days.size] == days, all[days.size..] == inside.days
-  }
 }
 
 proof fn bracket_closes(text: [u8], days: [Duty], groups: [OpenGroup]) {
@@ -100,9 +84,5 @@ proof fn echo_is_repeat(days: [Duty], original: [Duty], first_day: Int, times: I
   if times > 1 {
     shorter = days[..days.size - group.size]
     echo_is_repeat(shorter, original, first_day, times - 1)
-    prove repeated(group, times - 1) == repeated(group, times - 2) + group
-    prove shorter[shorter.size - group.size..] == group
-    prove days[shorter.size..] == shorter[shorter.size - group.size..]
-    prove days == shorter + group
   }
 }

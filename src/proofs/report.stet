@@ -19,6 +19,7 @@ proof fn findings_decide(cycle: Cycle, rules: Rules, short: [Rest], long: LongRu
       }
     }
   } else {
+    // Endless work breaks the limit from any day on.
     prove not keeps_limits_on(AnyDay { number: 0 }, cycle, rules)
   }
 }

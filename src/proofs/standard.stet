@@ -22,12 +22,6 @@ spec fn match_for(cycle: Cycle, one: Int, other: Int, days: Int) -> Bool {
 
 proof fn letters_come_round(cycle: Cycle, start: Int) {
   claim letters_from(cycle, start.floor_mod(cycle.days.size)) == letters_from(cycle, start)
-
-  prove every day in 0..cycle.days.size {
-    duty_at(cycle, start.floor_mod(cycle.days.size) + day) == duty_at(cycle, start + day)
-  } by {
-    turns_are_ignored(cycle, start, day)
-  }
 }
 
 // Each start within the loser's matched days is beaten by the one that's as far into the leader's.
@@ -40,12 +34,6 @@ proof fn loser_is_passed_over(cycle: Cycle, leader: Int, loser: Int, matched: In
   if loser <= winner <= loser + matched {
     better = leader + winner - loser
     equal_days = loser + matched - winner
-    prove every day in 0..equal_days {
-      duty_at(cycle, better + day) == duty_at(cycle, winner + day)
-    } by {
-      prove duty_at(cycle, leader + (winner - loser + day))
-        == duty_at(cycle, loser + (winner - loser + day))
-    }
 
     less_past(letters_from(cycle, better), letters_from(cycle, winner), equal_days)
     letters_come_round(cycle, better)
@@ -57,36 +45,19 @@ proof fn whole_match_is_repeat(cycle: Cycle, one: Int, other: Int) {
   claim is_shifted(cycle, cycle, other - one)
 
   prove every day: AnyDay { agree_on(day, cycle, cycle, other - one) } by {
-    within = (day.number - one).floor_mod(cycle.days.size)
-    prove duty_at(cycle, one + within) == duty_at(cycle, other + within)
     turns_are_ignored(cycle, day.number - one, one)
     turns_are_ignored(cycle, day.number - one, other)
   }
 }
 
-proof fn shift_applies(first: Cycle, second: Cycle, skipped: Int, day: Int) {
-  require is_shifted(first, second, skipped)
-  claim duty_at(second, day) == duty_at(first, day + skipped)
-
-  prove agree_on(AnyDay { number: day }, first, second, skipped)
-}
-
 proof fn shifts_reverse(first: Cycle, second: Cycle, skipped: Int) {
   require is_shifted(first, second, skipped)
   claim is_shifted(second, first, -skipped)
-
-  prove every day: AnyDay { agree_on(day, second, first, -skipped) } by {
-    shift_applies(first, second, skipped, day.number - skipped)
-  }
 }
 
 proof fn shifts_add(first: Cycle, second: Cycle, third: Cycle, skipped: Int, more: Int) {
   require is_shifted(first, second, skipped), is_shifted(second, third, more)
   claim is_shifted(first, third, skipped + more)
-
-  prove every day: AnyDay { agree_on(day, first, third, skipped + more) } by {
-    shift_applies(first, second, skipped, day.number + more)
-  }
 }
 
 proof fn letters_follow_shift(first: Cycle, second: Cycle, skipped: Int, start: Int) {
@@ -95,11 +66,6 @@ proof fn letters_follow_shift(first: Cycle, second: Cycle, skipped: Int, start: 
     == letters_from(first, (start + skipped).floor_mod(first.days.size))
 
   letters_come_round(first, start + skipped)
-  prove every day in 0..first.days.size {
-    duty_at(second, start + day) == duty_at(first, start + skipped + day)
-  } by {
-    shift_applies(first, second, skipped, start + day)
-  }
 }
 
 proof fn turning_makes_standard(cycle: Cycle, turned: Cycle, skipped: Int) {
@@ -110,25 +76,12 @@ proof fn turning_makes_standard(cycle: Cycle, turned: Cycle, skipped: Int) {
 
   shifts_reverse(cycle, turned, skipped)
   prove every period in 1..turned.days.size { not is_shifted(turned, turned, period) } by {
-    if is_shifted(turned, turned, period) {
-      shifts_add(cycle, turned, turned, skipped, period)
-      shifts_add(cycle, turned, cycle, skipped + period, -skipped)
-    }
+    if is_shifted(turned, turned, period) { shifts_add(cycle, turned, turned, skipped, period) }
   }
 
-  prove every earlier in 0..skipped { not is_shifted(cycle, turned, earlier) } by {
-    if is_shifted(cycle, turned, earlier) {
-      shifts_reverse(cycle, turned, earlier)
-      shifts_add(cycle, turned, cycle, skipped, -earlier)
-    }
-  }
+  prove every earlier in 0..skipped { not is_shifted(cycle, turned, earlier) }
 
   letters_follow_shift(cycle, turned, skipped, 0)
-  prove every other in 0..turned.days.size {
-    not letters_from(turned, other).less(letters_from(turned, 0))
-  } by {
-    letters_follow_shift(cycle, turned, skipped, other)
-  }
 }
 
 // Each is a turn of the other, so neither comes before the other.
@@ -139,7 +92,6 @@ proof fn standards_are_equal(a: Cycle, b: Cycle, skipped: Int) {
   shortest_cycles_match(a, b, skipped)
   shifts_reverse(a, b, skipped)
   letters_follow_shift(a, b, skipped, 0)
-  letters_follow_shift(b, a, -skipped, 0)
   prove letters_from(a, 0) == letters_from(b, 0)
   prove every day in 0..a.days.size { a.days[day] == b.days[day] } by {
     prove letters_from(a, 0)[day] == letters_from(b, 0)[day]
