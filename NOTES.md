@@ -30,5 +30,8 @@
 - A cycle with no rest day is reported as one endless run.
 - A setting or a crew that's given twice is refused. Crews' names are compared without regard to
   case, and can't have control characters. Crews may share an offset.
-- `rewrite` gives each crew an offset from 0 to one less than the standard cycle's length.
+- `rewrite` gives each crew an offset from 0 to one less than the standard cycle's length. It
+  ends the file with a line break if there was none.
+- `same` and `standard` name the earliest day that fits, if several do.
+- `check` lists the short rests and then the long runs, each once and in the order of their days.
 - A calendar or a count that would pass 9999-12-31 is refused before anything is printed.

@@ -80,19 +80,37 @@ input can't be used.
 
 ## What's proved
 
-These hold for every expanded cycle, whenever the program gives an answer:
+These hold for every input, whenever the program gives an answer. They're numbered as the rules in
+[NOTES.md](NOTES.md) are, and each says where its proof stops.
 
-- Each short rest that's found is real and has the right minutes. After any other shift of the
-  cycle, no later shift starts too soon, even past midnight or across the join.
-- Each long run that's found is real and has its full length, and none is missed. If none is found,
-  nobody ever works more days in a row than the limit.
-- Two cycles are called the same exactly when one gives the other's calendar from some starting
-  point, and the day that's found is such a point.
-- The standard cycle and its adjusted offsets give each crew the same duty on every day.
-- Each day's counts match the crews' own duties, and add up to the number of crews.
+1. **Patterns.** A pattern expands to exactly the days that the grammar in
+   [src/notation.stet](src/notation.stet) gives it. It's refused exactly when it breaks that grammar
+   or is longer than 3,652,425 days, and reading it never panics or hangs. The message and the
+   position of a refusal are only tested.
+2. **Rests.** Each short rest that's found is real and has the right minutes. Those that follow the
+   shifts of one cycle are found once each, in order. After any other shift, no later one starts too
+   soon, even past midnight or across the join.
+3. **Runs.** Each long run that's found is real and has its full length. Those that start in one
+   cycle are found once each, in order, and work is called endless exactly when there's no rest day.
+   `check` makes as many lines as it found short rests and long runs. It exits with 0 if the limits
+   that it read are kept on every day, past or future, and with 1 if they aren't. What the lines say
+   is only tested.
+4. **Rewriting.** The standard cycle and its adjusted offsets give each crew the same duty on every
+   day, and each offset is from 0 to one less than that cycle's length. Putting them in the file is
+   checked on every run, as below. That the file's other text is kept is only tested.
+5. **Comparing.** `same` exits with 0 exactly when one pattern gives the other's calendar from some
+   starting point, and exactly then the two have the same standard cycle. That cycle is the rotation
+   written out once, from its alphabetically first day. The starting day that `same` or `standard`
+   finds is the earliest that fits, and is within the first pattern given. Writing the standard
+   cycle as a pattern is checked on every run, as below.
+6. **Counts.** Each day's counts match the crews' own duties, and add up to the number of crews.
+   Turning dates into days is only tested.
 
-Checked on every run: a compact pattern reads back as the days that it was made from.
+**Checked on every run,** before anything is printed: a compact pattern reads back, by the proved
+parser, as the days that it was made from, and the very text that `rewrite` prints reads back as the
+proved cycle, start date, names and offsets. If either didn't, the program would stop with a panic.
 
-Only tested: reading patterns and roster files, turning dates into days, all that's printed
-(including the rewritten file), that no problem is listed twice, that a rotation has just one
-standard pattern, and that the program finishes without crashing.
+**Only tested:** reading roster files, the wording and layout of all that's printed, and that the
+rest of the program finishes without crashing. On generated input, the tests compare what `same`,
+`standard` and `check` print with plain models. They compare `calendar` and `cover` with each other
+and with a separate calendar, on dates from the year 0 to 9999.
