@@ -138,6 +138,13 @@ test "cover counts the crews on each shift, including two with one offset" with 
   })
 }
 
+test "a crew isn't lost in a comment that ends with a bare carriage return" with scenarios {
+  with_tool(() => {
+    expect run_command("cover -", input: "{depot}\n# new\rcrew D 4\r")
+      == refused("-: line 6, column 6: a line has to end with LF or CR LF")
+  })
+}
+
 // A roster, and the dates to show of it, as plain_dates counts them.
 type Viewing { letters: Text, offsets: List<Int>, start: Int, from: Int?, days: Int? }
 
