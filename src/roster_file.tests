@@ -121,6 +121,35 @@ test "times and limits are read in minutes, and an unused shift needs no times" 
   expect (rules.min_rest, rules.max_run) == (690, 6)
 }
 
+// All that Unicode counts as the end of a line.
+table LineEnd         | chars: Str {
+  lf                  | "\n"
+  cr_lf               | "\r\n"
+  cr                  | "\r"
+  vertical_tab        | "\u{b}"
+  form_feed           | "\u{c}"
+  next_line           | "\u{85}"
+  line_separator      | "\u{2028}"
+  paragraph_separator | "\u{2029}"
+}
+
+test "however a line ends, the next is read or the file is refused there" (
+  place: u8,
+  has_comment: Bool,
+) {
+  end = each(LineEnd.all)
+  lines = "{full}\ncrew B 1\ncrew C 2".lines().map(line => "{line}")
+  count = 1 + Int(place) % (lines.size - 1)
+  before = lines[..count].join("\n") + if has_comment { " # note" } else { "" }
+  source = "{before}{end.chars}{lines[count..].join("\n")}"
+
+  if end is :lf | :cr_lf or mistake(source) == "accepted" {
+    expect parse_with_rules(source) == parse_with_rules(lines.join("\n"))
+  } else {
+    expect mistake(source).starts_with("line {count},")
+  }
+}
+
 test "only a check needs the times and limits" {
   setting = each("shift N", "min-rest", "max-run")
   source = full.replace(setting, "#")
