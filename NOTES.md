@@ -28,6 +28,8 @@
   since it may have meant `x3 5E`.
 - Shifts that overlap are reported as a short rest, even with `min-rest 0m`.
 - A cycle with no rest day is reported as one endless run.
+- A roster's lines end with LF or CR LF. Any other line break, such as a bare CR or a form feed, is
+  refused if more text follows it on that line, even in a comment.
 - A setting or a crew that's given twice is refused. Crews' names are compared without regard to
   case, and can't have control characters. Crews may share an offset.
 - `rewrite` gives each crew an offset from 0 to one less than the standard cycle's length. It

@@ -67,8 +67,24 @@ pub fn parse_with_rules(source: Str) -> (Roster, Rules) {
 
 fn read_draft(source: Str) -> Draft {
   var draft = Draft { source }
+  draft.check_line_ends()
   for line in split_lines(source) { draft.read_line(line) }
   draft
+}
+
+// Editors differ on whether the other line breaks begin a new line, so there's no telling whether
+// the text after one is a setting or part of a comment.
+fn Draft.check_line_ends(self) {
+  var other_break: Size? = none
+  for (offset, c) in unicode.char_indices(@source) {
+    match c {
+      '\n' => other_break = none
+      '\r' | '\u{b}' | '\u{c}' | '\u{85}' | '\u{2028}' | '\u{2029}' => other_break = offset
+      else => if other_break is some(at) and not c.is_space() {
+        fail @mistake(at, "a line has to end with LF or CR LF")
+      }
+    }
+  }
 }
 
 fn Draft.roster(self) -> Roster {
