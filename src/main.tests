@@ -123,6 +123,13 @@ test "calendar refuses what it can't show" with scenarios {
   })
 }
 
+test "a no-break space before a name doesn't make it another crew" with scenarios {
+  with_tool(() => {
+    expect run_command("calendar - --crew '\u{a0}Alpha'", input: "{depot}\ncrew \u{a0}Alpha 1")
+      == refused("-: line 6, column 1: \"crew \u{a0}Alpha\" is given twice")
+  })
+}
+
 test "cover counts the crews on each shift, including two with one offset" with scenarios {
   expected = """
     Date            Early  Late  Night  Rest
