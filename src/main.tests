@@ -130,6 +130,36 @@ test "a no-break space before a name doesn't make it another crew" with scenario
   })
 }
 
+const name_edges: List<Text> = ["", "\u{a0}", "\u{3000}", "\u{200b}", "\u{301}"]
+const name_middles: List<Text> = ["e", "E", "é", "E\u{301}", "ß", "SS", "班"]
+
+// A name made of a few parts, so that two are often nearly the same.
+type DrawnName { before: u8, middle: u8, after: u8 }
+
+fn pick(choices: [Text], number: Int) -> Text { choices[number % choices.size] }
+
+fn DrawnName.spelled(self) -> Text {
+  pick(name_edges, @before) + pick(name_middles, @middle) + pick(name_edges, @after)
+}
+
+test "two crews may be listed exactly when --crew can tell them apart" (drawn: [DrawnName; 2])
+    with scenarios {
+  first = drawn[0].spelled()
+  second = drawn[1].spelled()
+  roster = "pattern E R\nstart 2027-01-04\ncrew {first} 0"
+  command = "calendar - --days 1 --crew '{second}'"
+  with_tool(() => {
+    finds_first = run_command(command, input: roster).exit_code == 0
+    ran = run_command(command, input: "{roster}\ncrew {second} 1")
+    expect ran
+      == if finds_first {
+        refused("-: line 4, column 1: \"crew {second}\" is given twice")
+      } else {
+        printed("Date            {second}\nMon 2027-01-04  R")
+      }
+  })
+}
+
 test "cover counts the crews on each shift, including two with one offset" with scenarios {
   expected = """
     Date            Early  Late  Night  Rest
