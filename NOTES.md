@@ -31,7 +31,8 @@
 - A roster's lines end with LF or CR LF. Any other line break, such as a bare CR or a form feed, is
   refused if more text follows it on that line, even in a comment.
 - A setting or a crew that's given twice is refused. Crews' names are compared without regard to
-  case, and can't have control characters. Crews may share an offset.
+  case, how an accent is encoded, or no-break spaces around them, both in a roster and by `--crew`.
+  They can't have control characters. Crews may share an offset.
 - `rewrite` gives each crew an offset from 0 to one less than the standard cycle's length. It
   ends the file with a line break if there was none.
 - `same` and `standard` name the earliest day that fits, if several do.

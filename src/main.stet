@@ -3,13 +3,12 @@ import cli
 import io
 import system
 import time { Date }
-import unicode
 import ./calendar { Period }
 import ./compact
 import ./cycle { Cycle }
 import ./pattern
 import ./report
-import ./roster { Crew, Roster }
+import ./roster { Crew, Roster, crew_key }
 import ./roster_file
 import ./rotation
 
@@ -72,7 +71,7 @@ fn read_roster(file: cli.FileOrDash) -> Roster {
 
 fn choose_crews(roster: Roster, name: Text?) -> List<Crew> {
   wanted = name else return roster.crews
-  crew = roster.crews.first_where(each => unicode.name_key(each.name) == unicode.name_key(wanted))
+  crew = roster.crews.first_where(each => crew_key(each.name) == crew_key(wanted))
     else fail BadInput { message: "the roster has no crew named {wanted}" }
   [crew]
 }

@@ -1,5 +1,6 @@
 // What an office says about one rotation, and who works what as a result.
 import time { Date }
+import unicode
 import ./cycle { AnyDay, Cycle, Duty, duty_at, turns_are_ignored }
 import ./rests { ShiftTimes }
 import ./rotation { Standard, is_shifted }
@@ -7,6 +8,9 @@ import ./runs { DayLimit }
 
 // `offset` is how many days into the cycle the crew is on the roster's start date.
 pub data Crew { name: Text, offset: Int }
+
+// Two names mean the same crew exactly when their keys are equal.
+pub fn crew_key(name: Str) -> Text { unicode.name_key(name) }
 
 pub data Roster { cycle: Cycle, start: Date, crews: List<Crew> }
 

@@ -6,7 +6,7 @@ import ./compact
 import ./cycle { Cycle, Duty }
 import ./pattern
 import ./rests { Hours, MinuteOfDay, ShiftTimes }
-import ./roster { Crew, Roster, Rules, is_standardized }
+import ./roster { Crew, Roster, Rules, crew_key, is_standardized }
 import ./runs { DayLimit }
 
 // What's wrong with a roster file, and where.
@@ -49,6 +49,7 @@ type Draft {
   cycle: Cycle? = none,
   start: Date? = none,
   crews: List<Crew> = [],
+  crew_keys: Set<Text> = Set(),
   times: ShiftTimes = Map(),
   min_rest: Int? = none,
   max_run: DayLimit? = none,
@@ -140,7 +141,7 @@ fn Draft.read_crew(edit self, line: Line) {
     fail @mistake(name.offset, "a name can't have control characters")
   }
 
-  @only_once(line, "crew {name.text}")
+  if not @crew_keys.add(crew_key(name.text)) { fail @given_twice(line, "crew {name.text}") }
   offset = number.text.to_int() else fail @mistake(number.offset, "expected an offset in days")
   @crews.push(Crew { name: name.text, offset })
 }
@@ -190,9 +191,11 @@ fn Draft.read_max_run(edit self, line: Line) {
 fn parse_day_limit(text: Str) -> DayLimit? { DayLimit.of(try text.to_int()) }
 
 fn Draft.only_once(edit self, line: Line, setting: Str) {
-  if not @given.add(unicode.name_key(setting)) {
-    fail @mistake(line.keyword.offset, "\"{setting}\" is given twice")
-  }
+  if not @given.add(setting) { fail @given_twice(line, setting) }
+}
+
+fn Draft.given_twice(self, line: Line, setting: Str) -> Mistake {
+  @mistake(line.keyword.offset, "\"{setting}\" is given twice")
 }
 
 fn Draft.wrong_form(self, line: Line, example: Str) -> Mistake {
