@@ -160,6 +160,14 @@ test "two crews may be listed exactly when --crew can tell them apart" (drawn: [
   })
 }
 
+test "a name that takes no room doesn't push duties under another crew" with scenarios {
+  roster = "pattern E L N R\nstart 2027-01-04\ncrew \u{200b} 0\ncrew A 1\ncrew B 2"
+  with_tool(() => {
+    expect run_command("calendar - --days 1", input: roster)
+      == printed("Date            \u{200b}   A  B\nMon 2027-01-04  E  L  N")
+  })
+}
+
 test "cover counts the crews on each shift, including two with one offset" with scenarios {
   expected = """
     Date            Early  Late  Night  Rest
