@@ -32,7 +32,7 @@ pub fn write_cover(roster: Roster, period: Period, print: fn(Str)) {
 
 const date_width = "Mon 2027-01-04".size
 
-// Each column is as wide as its heading.
+// Each column is as wide as its heading, and has room for a letter even if that takes none.
 fn write_table(
   start: Date,
   period: Period,
@@ -40,7 +40,7 @@ fn write_table(
   print: fn(Str),
   cells_on: fn(Day) -> List<Text>,
 ) {
-  widths = headings.map(heading => unicode.display_width(heading))
+  widths = headings.map(heading => max(unicode.display_width(heading), 1))
   print(row("Date", headings, widths))
   for number in period.first.day_number()..=period.last.day_number() {
     date = Date.from_day_number(number)
