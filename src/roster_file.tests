@@ -30,6 +30,10 @@ test "a mistake is reported where it is" {
   expect mistake("crew A\u{1b} 1") == "line 1, column 6: a name can't have control characters"
 }
 
+test "a byte-order mark takes no column" {
+  expect mistake("\u{feff}pattern 2D") == "line 1, column 10: expected E, L, N or R"
+}
+
 test "nothing may be given twice" {
   expect mistake("pattern E\npattern L") == `line 2, column 1: "pattern" is given twice`
   expect mistake("crew a 0\ncrew A 1") == `line 2, column 1: "crew A" is given twice`
