@@ -179,9 +179,19 @@ test "a limit has to make sense" {
   expect mistake("max-run {each("0", "-1", "6d")}") == "line 1, column 9: expected 1 or more days"
 }
 
-test "a damaged file is read or refused, without a panic" (position: u16, inserted: Text, cut: u8) {
+fn damaged(position: u16, inserted: Str, cut: u8) -> Text {
   at = Int(position) % full.size
-  source = "{full[..at]}{inserted}{full[min(at + cut, full.size)..]}"
+  "{full[..at]}{inserted}{full[min(at + cut, full.size)..]}"
+}
+
+test "a byte-order mark changes no verdict or message" (position: u16, inserted: Text, cut: u8) {
+  // The space keeps a mark in the drawn text from being the file's first character.
+  source = " {damaged(position, inserted, cut)}"
+  expect mistake("\u{feff}{source}") == mistake(source)
+}
+
+test "a damaged file is read or refused, without a panic" (position: u16, inserted: Text, cut: u8) {
+  source = damaged(position, inserted, cut)
   _ = parse_with_rules(source) catch _ {}
   _ = standardize(source) catch _ {}
 }
