@@ -12,6 +12,7 @@ import ./runs { DayLimit }
 // What's wrong with a roster file, and where.
 pub data Mistake { message: Text }
 
+const byte_order_mark = "\u{feff}"
 const blanks = ascii_set(" \t\r")
 const word_ends = ascii_set(" \t\r\n#")
 
@@ -25,7 +26,7 @@ type Line { keyword: Word, values: List<Word> }
 // Returns the lines that have any words outside a comment.
 fn split_lines(source: Str) -> List<Line> {
   var input = scan.new(source), lines = List<Line>()
-  _ = input.eat("\u{feff}")
+  _ = input.eat(byte_order_mark)
   while not input.is_at_end() {
     var words = List<Word>()
     loop {
@@ -203,7 +204,8 @@ fn Draft.wrong_form(self, line: Line, example: Str) -> Mistake {
 }
 
 fn Draft.mistake(self, offset: Size, problem: Str) -> Mistake {
-  at = scan.position(@source, offset)
+  seen = @source[..offset].trim_prefix(byte_order_mark)
+  at = scan.position(seen, seen.size)
   Mistake { message: "line {at.line}, column {at.column}: {problem}" }
 }
 
