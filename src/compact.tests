@@ -1,3 +1,4 @@
+import random { Rng }
 import ./samples { all_cycles }
 
 fn compacted(text: Str) -> Text { write(pattern.parse(text)) }
@@ -16,5 +17,40 @@ test "every short cycle reads back as it was" {
 
 test "a cycle with repeats inside repeats reads back as it was" (a: List<Duty>, b: List<Duty>) {
   cycle = Cycle { days: b + a + a + b + a + a + b + [Duty.rest] + a }
+  expect pattern.parse(write(cycle)) == cycle
+}
+
+// Cycles that have repeats in very different numbers and sizes.
+type Shape = irregular | nested | fibonacci | irregular_then_regular | nearly_twice | overlapping
+
+fn random_days(size: Int, edit rng: Rng) -> List<Duty> {
+  List.filled_by(size, _ => Duty.all[rng.below(4)])
+}
+
+fn Shape.cycle(self, size: Int, seed: u32) -> Cycle {
+  var rng = random.new(seed)
+  var days = random_days(3, edit rng), earlier = random_days(2, edit rng)
+  while days.size < size {
+    days = match self {
+      :irregular => random_days(size, edit rng)
+      :nested => random_days(2, edit rng) + days + days + random_days(2, edit rng)
+      :fibonacci => days + replace(edit earlier, days)
+      :irregular_then_regular => {
+        random_days(size / 2, edit rng) + List.filled_by(size, day => days[day % days.size])
+      }
+      :nearly_twice => {
+        half = random_days(size / 2, edit rng)
+        half + random_days(1, edit rng) + half
+      }
+      :overlapping => days + days[rng.below(days.size)..] + random_days(rng.below(3), edit rng)
+    }
+  }
+
+  Cycle { days: days[..size] }
+}
+
+// This relies on the limit that stet puts on a test's steps, so it mustn't set a time limit.
+test "a long cycle of any shape is written without quadratic work" (shape: Shape, seed: u32) {
+  cycle = shape.cycle(100_000, seed)
   expect pattern.parse(write(cycle)) == cycle
 }
