@@ -54,3 +54,26 @@ test "a long cycle of any shape is written without quadratic work" (shape: Shape
   cycle = shape.cycle(100_000, seed)
   expect pattern.parse(write(cycle)) == cycle
 }
+
+// At each item, tries every width of group, and takes the first that saves the most.
+fn grouped_by_trying(items: [Text]) -> Text {
+  var width = 1, times = 1
+  for tried in 1..=items.size / 2 {
+    var copies = 1
+    while items[copies * tried..].first_items(tried) == items[..tried] { copies += 1 }
+    if tried * (copies - 1) > width * (times - 1) { (width, times) = (tried, copies) }
+  }
+
+  first = if times == 1 { items[0] } else { "({grouped_by_trying(items[..width])})x{times}" }
+  rest = items[width * times..]
+  if rest.is_empty() { first } else { "{first} {grouped_by_trying(rest)}" }
+}
+
+test "the groups are those that trying every width finds" (size: u8, seed: u32) {
+  cycle = each(Shape.all).cycle(300 - Int(size), seed)
+  items = cycle.days.chunks_by(duty => duty).map(days => {
+    if days.size == 1 { days[0].symbol() } else { "{days.size}{days[0].symbol()}" }
+  })
+
+  expect write(cycle) == grouped_by_trying(items)
+}
