@@ -20,8 +20,7 @@ groups may nest.
 
 The standard pattern is the rotation written out once, from the day that puts its letters first in
 alphabetical order. Repeats are grouped from left to right, so it's compact but not always the
-shortest possible. That's quick even for decades, but centuries of days with no regular repeats
-take from seconds to hours.
+shortest possible. Even the longest and least regular cycle takes only seconds.
 
 ## Rosters
 

@@ -2,6 +2,7 @@
 import ./cycle { Cycle, Duty }
 import ./notation { days_written }
 import ./pattern
+import ./repeats
 import ./rotation { find_start, standardize }
 
 // Days in a row that have one duty, such as 2E.
@@ -32,9 +33,9 @@ pub proof fn one_rotation_has_one_pattern(first: Cycle, second: Cycle) {
 }
 
 fn write_blocks(blocks: [Block]) -> Text {
-  var items = List<Text>(), at = 0
+  var items = List<Text>(), at = 0, finder = repeats.Finder()
   while at < blocks.size {
-    if leading_repeat(blocks[at..]) is some(repeat) {
+    if finder.repeat_at(blocks, at) is some(repeat) {
       items.push("({write_blocks(blocks[at..at + repeat.width])})x{repeat.times}")
       at += repeat.width * repeat.times
     } else {
@@ -48,35 +49,4 @@ fn write_blocks(blocks: [Block]) -> Text {
 
 fn Block.text(self) -> Text {
   if @days == 1 { @duty.symbol() } else { "{@days}{@duty.symbol()}" }
-}
-
-// A group of `width` blocks that comes `times` times in a row.
-type Repeat { width: Int, times: Int }
-
-// Returns the repeat at the front that saves the most blocks, if there's any.
-fn leading_repeat(blocks: [Block]) -> Repeat? {
-  var best: Repeat? = none, most_saved = 0
-  for last, saved in borders(blocks) {
-    // A prefix repeats every `width` blocks, and its border is all that follows the first copy.
-    width = last + 1 - saved
-    if saved > most_saved and saved % width == 0 {
-      best = Repeat { width, times: saved / width + 1 }
-      most_saved = saved
-    }
-  }
-
-  best
-}
-
-// For each prefix, returns the most blocks, short of all, that both begin and end it. This is
-// Knuth, Morris and Pratt's table.
-fn borders(blocks: [Block]) -> List<Int> {
-  var sizes = List.filled(blocks.size, 0), matched = 0
-  for at in 1..blocks.size {
-    while matched > 0 and blocks[at] != blocks[matched] { matched = sizes[matched - 1] }
-    if blocks[at] == blocks[matched] { matched += 1 }
-    sizes[at] = matched
-  }
-
-  sizes
 }

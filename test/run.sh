@@ -63,7 +63,7 @@ expect_text after 'crew A 3652422'
 expect_text out 'Fri 9999-12-31  R'
 [ "$("$PROGRAM" calendar before | cksum)" = "$("$PROGRAM" calendar after | cksum)" ]
 
-# A short pattern for 2,621,436 days, whose standard pattern has no groups at all.
+# A short pattern for 2,621,436 days, whose standard pattern has hardly any groups.
 nested=N
 for _ in $(seq 19); do nested="R E ($nested)x2 L R"; done
 expect_exit 0 timeout 60 "$PROGRAM" standard "$nested"
