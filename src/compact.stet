@@ -33,16 +33,10 @@ pub proof fn one_rotation_has_one_pattern(first: Cycle, second: Cycle) {
 }
 
 fn write_blocks(blocks: [Block]) -> Text {
-  var items = List<Text>(), at = 0, finder = repeats.Finder()
-  while at < blocks.size {
-    if finder.repeat_at(blocks, at) is some(repeat) {
-      items.push("({write_blocks(blocks[at..at + repeat.width])})x{repeat.times}")
-      at += repeat.width * repeat.times
-    } else {
-      items.push(blocks[at].text())
-      at += 1
-    }
-  }
+  items = repeats.split(blocks).map(piece => {
+    repeat = piece.repeat else return blocks[piece.start].text()
+    "({write_blocks(blocks[piece.start..piece.start + repeat.width])})x{repeat.times}"
+  })
 
   items.join(" ")
 }
