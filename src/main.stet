@@ -93,6 +93,9 @@ fn compare(first_text: Str, second_text: Str) -> u8 {
     result == if start is none { 1 } else { 0 }
   }
 
+  // Two valid patterns always get an answer.
+  claim if pattern.parse(first_text) succeeds and pattern.parse(second_text) succeeds { succeeds }
+
   first = read_pattern(first_text, "first pattern")
   second = read_pattern(second_text, "second pattern")
   skipped = rotation.find_start(first, second) else {

@@ -20,7 +20,7 @@ pub spec fn keeps_limits_on(day: AnyDay, cycle: Cycle, rules: Rules) -> Bool {
 // Returns a line for each short rest and each long run. Every crew works the whole cycle, so each
 // line applies to all of them.
 pub fn problems(cycle: Cycle, rules: Rules) -> List<Text> {
-  require rests.untimed_shift(cycle, rules.times) is none
+  proved require rests.untimed_shift(cycle, rules.times) is none
   claim result.is_empty() == keeps_limits(cycle, rules)
   claim result.size
     == rests.short_rests(cycle, rules.times, rules.min_rest).size

@@ -18,6 +18,9 @@ pub data Rest { day: Int, next_day: Int, minutes: Int }
 
 // Returns a shift that the cycle uses and that has no times.
 pub fn untimed_shift(cycle: Cycle, times: ShiftTimes) -> Duty? {
+  // The claims on rests say nothing of a shift that has no times, so none may be missed here.
+  claim (result is none) == every duty in cycle.days { duty == :rest or times.has(duty) }
+
   cycle.days.first_where(duty => duty != :rest and not times.has(duty))
 }
 

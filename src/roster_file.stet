@@ -61,6 +61,8 @@ type Draft {
 pub fn parse(source: Str) -> Roster { read_draft(source).roster() }
 
 pub fn parse_with_rules(source: Str) -> (Roster, Rules) {
+  claim if succeeds { rests.untimed_shift(result.0.cycle, result.1.times) is none }
+
   draft = read_draft(source)
   roster = draft.roster()
   rules = draft.rules(roster.cycle)
