@@ -4,10 +4,22 @@
 - **Does an offset put a crew ahead or behind?** Ahead: a crew with offset 7 works day 8 of the
   cycle on the start date. An office that means "starts 7 days later" writes -7.
 - **Does a rest day end a run of work if a night shift spills into it?** Yes, any R ends a run. The
-  hours that spill over do count against the minutes of rest.
+  hours that spill over do count against the minutes of rest. So `6N R` passes `max-run 6`, though
+  it has some work on every date. The alternative is to count only a wholly free date.
+- **Which day does a night shift that starts after midnight belong to?** The day that it starts on,
+  so `shift N 00:30-08:30` is that day's early hours. An office that means the following night
+  would be told of 24 hours too much rest after its last night.
 - **Are `E R` and `(E R)x2` the same rotation?** Yes, since they give the same calendars.
 - **Should rest allow for the clocks changing?** It doesn't. The spec names no time zone, so every
   day has 1,440 minutes, and a rest over the spring change is really an hour shorter than reported.
+- **May the standard pattern be longer than the one that was typed?** It may, since equal days are
+  merged before groups are sought. `(2R 5E 2R 5L R)x4 N` becomes `5E 2R 5L R N 2R (5E 2R 5L 3R)x3`,
+  and such groups nested 14 deep turn 169 characters into 131,000. The alternative is to let a group
+  split a count, which would change standard patterns that offices have already saved.
+- **Should `min-rest 11.30h` be refused?** It's read as a decimal, 678 minutes, though an office may
+  have meant 11h30m. `check`'s last line shows the minutes. Refusing it would refuse `11.5h` too.
+- **Are names that only look alike the same crew?** No. A Latin and a Cyrillic A are two crews, and
+  so are names that differ by a zero-width character. The alternative is to refuse such pairs.
 - **How long may a cycle be?** The spec sets no limit, but a few characters can ask for more days
   than memory holds. A cycle is refused if it's longer than the whole calendar, the years 0 to 9999.
 

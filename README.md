@@ -75,7 +75,7 @@ as it was. It doesn't change the file, so save its output under a new name.
     crew Bravo 15
 
 The exit code is 1 if `check` finds a problem or `same` finds different rotations, and 2 if the
-input can't be used.
+input can't be used. It's 101 if the output can't be written, as on a full disk.
 
 ## What's proved
 
@@ -88,7 +88,8 @@ These hold for every input, whenever the program gives an answer. They're number
    position of a refusal are only tested.
 2. **Rests.** Each short rest that's found is real and has the right minutes. Those that follow the
    shifts of one cycle are found once each, in order. After any other shift, no later one starts too
-   soon, even past midnight or across the join.
+   soon, even past midnight or across the join. A roster is only checked if it has times for every
+   shift that it uses.
 3. **Runs.** Each long run that's found is real and has its full length. Those that start in one
    cycle are found once each, in order, and work is called endless exactly when there's no rest day.
    `check` makes as many lines as it found short rests and long runs. It exits with 0 if the limits
@@ -100,8 +101,10 @@ These hold for every input, whenever the program gives an answer. They're number
 5. **Comparing.** `same` exits with 0 exactly when one pattern gives the other's calendar from some
    starting point, and exactly then the two have the same standard cycle. That cycle is the rotation
    written out once, from its alphabetically first day. The starting day that `same` or `standard`
-   finds is the earliest that fits, and is within the first pattern given. Writing the standard
-   cycle as a pattern is checked on every run, as below.
+   finds is the earliest that fits, and is within the first pattern given. The search for groups
+   goes from left to right, and at each place takes the repeat that saves the most items, such as
+   `2E`. That the written pattern has the right days is checked on every run, as below, and that it
+   shows the groups that were found is only tested.
 6. **Counts.** Each day's counts match the crews' own duties, and add up to the number of crews.
    Turning dates into days is only tested.
 
@@ -109,7 +112,9 @@ These hold for every input, whenever the program gives an answer. They're number
 parser, as the days that it was made from, and the very text that `rewrite` prints reads back as the
 proved cycle, start date, names and offsets. If either didn't, the program would stop with a panic.
 
-**Only tested:** reading roster files, the wording and layout of all that's printed, and that the
-rest of the program finishes without crashing. On generated input, the tests compare what `same`,
-`standard` and `check` print with plain models. They compare `calendar` and `cover` with each other
-and with a separate calendar, on dates from the year 0 to 9999.
+**Only tested:** reading roster files, finding a crew by its name, passing each command its
+arguments and passing on its exit code, the wording and layout of all that's printed, speed, and
+that the rest of the program finishes without crashing. `rewrite` reads its text back with the same
+roster reader, so it wouldn't notice a line that was misread both times. On generated input, the
+tests compare what `same`, `standard` and `check` print with plain models. They compare `calendar`
+and `cover` with each other and with a separate calendar, on dates from the year 0 to 9999.
