@@ -17,7 +17,7 @@
   and such groups nested 14 deep turn 169 characters into 131,000. The alternative is to let a group
   split a count, which would change standard patterns that offices have already saved.
 - **Should `min-rest 11.30h` be refused?** It's read as a decimal, 678 minutes, though an office may
-  have meant 11h30m. `check`'s last line shows the minutes. Refusing it would refuse `11.5h` too.
+  have meant 11h30m. `check`'s last line shows the minutes. The alternative is to refuse decimals.
 - **Are names that only look alike the same crew?** No. A Latin and a Cyrillic A are two crews, and
   so are names that differ by a zero-width character. The alternative is to refuse such pairs.
 - **How long may a cycle be?** The spec sets no limit, but a few characters can ask for more days

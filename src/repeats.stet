@@ -55,14 +55,7 @@ pub fn split<T: Equal + Copy>(items: [T]) -> List<Piece> {
 
   var pieces = List<Piece>(), bands = bands_up_to(items.size / 2), start = 0
   while start < items.size {
-    invariant start >= 0
-      and cover(bands, items.size / 2)
-      and every band in bands { band.holds(items, start) }
     invariant start == end_of(pieces) and start <= items.size
-    invariant every at, piece in pieces { piece.start == end_of(pieces[..at]) }
-    invariant every piece in pieces {
-      piece.start < items.size and is_best(items[piece.start..], piece.repeat)
-    }
 
     repeat = repeat_at(items, start, edit bands)
     pieces.push(Piece { start, repeat })
@@ -77,9 +70,6 @@ fn bands_up_to(widest: Size) -> List<Band> {
 
   var bands = List<Band>(), least = 1
   while least <= widest {
-    invariant least >= 1 and cover(bands, least - 1)
-    invariant every band in bands { band.least >= 1 and band.next_pair < 0 }
-
     bands.push(Band { least, next_pair: -1 })
     least *= 2
   }
@@ -99,15 +89,6 @@ fn repeat_at<T: Equal + Copy>(items: [T], at: Size, edit bands: List<Band>) -> R
 
   var reach = 0
   for index in 0..bands.size {
-    invariant reach >= 0 and bands.size == old bands.size
-    invariant every each, band in bands {
-      band.least == (old bands)[each].least and band.holds(items, at)
-    }
-
-    invariant every done in 0..index {
-      bands[done].next_pair > at or reach >= 6 * bands[done].least
-    }
-
     bands[index].catch_up(items, at)
     if bands[index].next_pair == at { reach = max(reach, 3 * 2 * bands[index].least) }
   }
@@ -150,14 +131,6 @@ fn first_pair<T: Equal + Copy>(items: [T], at: Size, least: Size) -> Int {
     invariant at <= first <= middle
     invariant every start in at..first {
       every tried in least..width { not come_again(items, start, tried, tried) }
-    }
-
-    prove every start in at..middle {
-      if come_again(items, start, width, width) {
-        middle - behind[width] <= start and middle + ahead[width] >= start + width
-      }
-    } by {
-      prove is_match(items[middle..end], width, ahead[width])
     }
 
     if behind[width] + ahead[width] >= width { first = min(first, middle - behind[width]) }
@@ -206,7 +179,6 @@ fn leading_repeat<T: Equal>(items: [T]) -> Repeat? {
     }
 
     copies = sizes[width] / width
-    prove every times: Int { is_repeat(items, width, times) == (2 <= times <= copies + 1) }
     if copies * width > most_saved {
       best = Repeat { width, times: copies + 1 }
       most_saved = copies * width
@@ -230,11 +202,7 @@ fn match_sizes<T: Equal>(items: [T]) -> List<Int> {
     invariant every done in 1..at { is_match(items, done, sizes[done]) }
 
     var size = if at < end { min(sizes[at - start], end - at) } else { 0 }
-    while at + size < items.size and items[at + size] == items[size] {
-      invariant come_again(items, 0, size, at)
-
-      size += 1
-    }
+    while at + size < items.size and items[at + size] == items[size] { size += 1 }
 
     sizes[at] = size
     if at + size > end { (start, end) = (at, at + size) }

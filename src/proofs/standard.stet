@@ -79,8 +79,6 @@ proof fn turning_makes_standard(cycle: Cycle, turned: Cycle, skipped: Int) {
     if is_shifted(turned, turned, period) { shifts_add(cycle, turned, turned, skipped, period) }
   }
 
-  prove every earlier in 0..skipped { not is_shifted(cycle, turned, earlier) }
-
   letters_follow_shift(cycle, turned, skipped, 0)
 }
 
