@@ -339,6 +339,40 @@ test "check lists each problem, and exits with 1" with scenarios {
   })
 }
 
+// The rest between L and E is 11 hours and 20 minutes.
+fn with_min_rest(limit: Str) -> Text {
+  """
+    pattern L E R
+    start 2027-01-04
+    crew A 0
+    shift E 07:00-15:00
+    shift L 11:40-19:40
+    min-rest {limit}
+    max-run 6
+    """
+}
+
+const bad_limit = "-: line 6, column 10: expected a time with its unit, such as 11h, 11h30m or 690m"
+
+test "every command refuses a rest limit of 11.30h" with scenarios {
+  command = each("check", "calendar", "cover", "rewrite")
+  with_tool(() => {
+    expect run_command("{command} -", input: with_min_rest("11.30h")) == refused(bad_limit)
+  })
+}
+
+test "check counts both the hours and the minutes of a rest limit" with scenarios {
+  short = """
+    Short rest: 680 minutes between L on day 1 and E on day 2.
+    1 problem in 3 days (rests of at least 690 minutes, runs of at most 6 days).
+    """
+  with_tool(() => {
+    expect run_command("check -", input: with_min_rest("11h30m")) == printed(short, exit_code: 1)
+    expect run_command("check -", input: with_min_rest("10h80m"))
+      == printed("0 problems in 3 days (rests of at least 680 minutes, runs of at most 6 days).")
+  })
+}
+
 type RestLimit = Int where 0 <= it <= 4 * 1440
 type RunLimit = Int where 1 <= it <= 8
 
