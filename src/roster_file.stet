@@ -5,6 +5,7 @@ import unicode
 import ./compact
 import ./cycle { Cycle, Duty }
 import ./pattern
+import ./rest_notation { spells_minutes }
 import ./rests { Hours, MinuteOfDay, ShiftTimes }
 import ./roster { Crew, Roster, Rules, crew_key, is_standardized }
 import ./runs { DayLimit }
@@ -180,6 +181,12 @@ fn Draft.read_min_rest(edit self, line: Line) {
 }
 
 fn parse_whole_minutes(text: Str) -> Int? {
+  // A limit is read as just what it spells, and is refused only if it spells nothing that fits.
+  claim if result is some(total) { spells_minutes(text.bytes, total) }
+  claim every total in 0..=Int.max_value() {
+    if spells_minutes(text.bytes, total) { result == total }
+  }
+
   duration = try time.parse_duration(text)
   minutes = duration.seconds() / 60
   if minutes >= 0 and duration == 1m * minutes { minutes } else { none }

@@ -179,6 +179,54 @@ test "a limit has to make sense" {
   expect mistake("max-run {each("0", "-1", "6d")}") == "line 1, column 9: expected 1 or more days"
 }
 
+// Returns none if the roster is refused for its limit.
+fn min_rest_read(limit: Str) -> Int? {
+  (_, rules) = parse_with_rules(full.replace("11h30m", limit)) catch e {
+    expect e.message
+      == "line 6, column 10: expected a time with its unit, such as 11h, 11h30m or 690m"
+    return none
+  }
+
+  rules.min_rest
+}
+
+test "a rest limit is 60 times its hours plus its minutes, if that fits" (
+  hours: u64,
+  minutes: u64,
+) {
+  zeros = "0".repeat(each(0, 1, 30))
+  expect min_rest_read("{zeros}{hours}h") == Int.of(60 * i128(hours))
+  expect min_rest_read("{zeros}{minutes}m") == Int.of(minutes)
+  expect min_rest_read("{zeros}{hours}h{zeros}{minutes}m") == Int.of(60 * i128(hours) + minutes)
+}
+
+const amounts: List<Text> = ["", "0", "120", "1.5", "2.0", "+2", "-0", "1_0", "٢"]
+const units: List<Text> = ["", "h", "m", "H", "M", "s", "d", "hr", "min"]
+
+test "a rest limit is accepted in just its three forms" {
+  limit = each(amounts) + each(units) + each(amounts) + each(units)
+  if limit.is_empty() { return }
+
+  var shape = limit.bytes.map(c => if c.is_digit() { u8('0') } else { c })
+  while shape.contains("00") { shape = shape.replace("00", "0") }
+  expect (min_rest_read(limit) is not none) == (shape.utf8_lossy() is "0h" | "0m" | "0h0m")
+}
+
+test "a rest limit is refused in the forms that other programs take" {
+  limit = each("11.5h", "0", "+11h", "1d", "60s", "11hr", "PT11H", "11h30m0s", "11:30")
+  expect min_rest_read(limit) is none
+}
+
+test "a rest limit may be zero, have over 59 minutes, or be the largest that fits" {
+  expect min_rest_read("0m") == 0
+  expect min_rest_read("11h90m") == 750
+  expect min_rest_read("9223372036854775807m") == Int.max_value()
+  expect min_rest_read("153722867280912930h7m") == Int.max_value()
+  expect min_rest_read("9223372036854775808m") is none
+  expect min_rest_read("153722867280912930h8m") is none
+  expect min_rest_read("153722867280912931h") is none
+}
+
 fn damaged(position: u16, inserted: Str, cut: u8) -> Text {
   at = Int(position) % full.size
   "{full[..at]}{inserted}{full[min(at + cut, full.size)..]}"
