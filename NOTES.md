@@ -16,8 +16,6 @@
   merged before groups are sought. `(2R 5E 2R 5L R)x4 N` becomes `5E 2R 5L R N 2R (5E 2R 5L 3R)x3`,
   and such groups nested 14 deep turn 169 characters into 131,000. The alternative is to let a group
   split a count, which would change standard patterns that offices have already saved.
-- **Should `min-rest 11.30h` be refused?** It's read as a decimal, 678 minutes, though an office may
-  have meant 11h30m. `check`'s last line shows the minutes. The alternative is to refuse decimals.
 - **Are names that only look alike the same crew?** No. A Latin and a Cyrillic A are two crews, and
   so are names that differ by a zero-width character. The alternative is to refuse such pairs.
 - **How long may a cycle be?** The spec sets no limit, but a few characters can ask for more days
@@ -33,11 +31,13 @@
 5. Two patterns are called the same exactly when one is the other from some starting point, and
    exactly then they have the same standard pattern.
 6. The counts agree with the calendars: each day, every crew is counted once, on its own shift.
+7. A rest limit is read as exactly 60 times its hours plus its minutes, or the roster is refused.
 
 ## Other rules
 - Counts start at 1, and every group needs a repeat. Letters may be in either case, and × works as x.
 - Spaces between items are optional, except between a repeat and a letter: `(E R)x35E` is refused,
   since it may have meant `x3 5E`.
+- A rest limit is too large to hold if it comes to more than 2^63 - 1 minutes. `11h90m` is 750.
 - Shifts that overlap are reported as a short rest, even with `min-rest 0m`.
 - A cycle with no rest day is reported as one endless run.
 - A roster's lines end with LF or CR LF. Any other line break, such as a bare CR or a form feed, is

@@ -33,7 +33,7 @@ for `-`. Its lines may be in any order, and `#` begins a comment.
 | `start 2027-01-04` | The date on which a crew with offset 0 works day 1. |
 | `crew Bravo 8` | A one-word name and an offset. Bravo is 8 days ahead, so it works day 9 on the start date. A negative offset puts a crew behind. |
 | `shift N 22:00-06:00` | A shift starts on its own day, and ends on the next if its end isn't after its start. An end may be 24:00. |
-| `min-rest 11h` | The least rest allowed between shifts, as `11h`, `11h30m` or `690m`. |
+| `min-rest 11h` | The least rest allowed between shifts, as `11h`, `11h30m` or `690m`. Any other form, such as `11.30h` or `11H`, is refused. |
 | `max-run 6` | The most working days allowed in a row. |
 
 Only `check` needs the last three, with a `shift` line for each shift that the pattern uses. It goes
@@ -107,6 +107,10 @@ These hold for every input, whenever the program gives an answer. They're number
    shows the groups that were found is only tested.
 6. **Counts.** Each day's counts match the crews' own duties, and add up to the number of crews.
    Turning dates into days is only tested.
+7. **Rest limits.** A limit is read as exactly 60 times its hours plus its minutes. It's refused
+   exactly when it has none of the three forms in [src/rest_notation.stet](src/rest_notation.stet),
+   or comes to more than 2^63 - 1 minutes. Finding it in the file, passing it on to the check, and
+   the message of a refusal are only tested.
 
 **Checked on every run,** before anything is printed: a compact pattern reads back, by the proved
 parser, as the days that it was made from, and the very text that `rewrite` prints reads back as the

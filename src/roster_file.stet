@@ -176,21 +176,24 @@ fn parse_minute(text: Str) -> MinuteOfDay? {
 fn Draft.read_min_rest(edit self, line: Line) {
   [word] = line.values else fail @wrong_form(line, "min-rest 11h")
   @only_once(line, "min-rest")
-  @min_rest = parse_whole_minutes(word.text)
+  @min_rest = parse_rest_limit(word.text)
     else fail @mistake(word.offset, "expected a time with its unit, such as 11h, 11h30m or 690m")
 }
 
-fn parse_whole_minutes(text: Str) -> Int? {
+fn parse_rest_limit(text: Str) -> Int? {
   // A limit is read as just what it spells, and is refused only if it spells nothing that fits.
   claim if result is some(total) { spells_minutes(text.bytes, total) }
   claim every total in 0..=Int.max_value() {
     if spells_minutes(text.bytes, total) { result == total }
   }
 
-  duration = try time.parse_duration(text)
-  minutes = duration.seconds() / 60
-  if minutes >= 0 and duration == 1m * minutes { minutes } else { none }
+  (before, some(after)) = text.cut('h') else return parse_whole_minutes(text)
+  hours = try before.parse_digits(10)
+  minutes = if after.is_empty() { 0 } else { try parse_whole_minutes(after) }
+  Int.of(60 * i128(hours) + minutes)
 }
+
+fn parse_whole_minutes(text: Str) -> Int? { (try text.strip_suffix("m")).parse_digits(10) }
 
 fn Draft.read_max_run(edit self, line: Line) {
   [word] = line.values else fail @wrong_form(line, "max-run 6")
