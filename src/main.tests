@@ -110,6 +110,35 @@ test "calendar can show one crew, and dates before the start" with scenarios {
   })
 }
 
+const three_crews = "pattern E L N R\nstart 2027-01-04\ncrew Alpha 0\ncrew Bravo 1\ncrew Cedar 2\n"
+
+test "calendar shows each crew that's named, once, in the order first named" with scenarios {
+  with_tool(() => {
+    expect run_command("calendar - --days 2 --crew Cedar --crew alpha", input: three_crews)
+      == printed("Date            Cedar  Alpha\nMon 2027-01-04  N      E\nTue 2027-01-05  R      L")
+    expect run_command(
+      "calendar - --days 1 --crew bravo --crew Alpha --crew BRAVO",
+      input: three_crews,
+    ) == printed("Date            Bravo  Alpha\nMon 2027-01-04  L      E")
+  })
+}
+
+test "calendar refuses an unknown crew that's named before a known one" with scenarios {
+  with_tool(() => {
+    expect run_command("calendar - --crew Nobody --crew Bravo", input: three_crews)
+      == refused("the roster has no crew named Nobody")
+  })
+}
+
+test "the last --from and the last --days count" with scenarios {
+  command = each("calendar", "cover")
+  with_tool(() => {
+    ran = run_command("{command} depot --from 2027-03-01 --days 9 --from 2027-02-01 --days 1")
+    expect ran.exit_code == 0
+    expect ran == run_command("{command} depot --from 2027-02-01 --days 1")
+  })
+}
+
 test "calendar refuses what it can't show" with scenarios {
   with_tool(() => {
     expect run_command("calendar lost") == refused("lost: no such file or folder")
