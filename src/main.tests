@@ -130,6 +130,50 @@ test "calendar refuses an unknown crew that's named before a known one" with sce
   })
 }
 
+// Each row has ways to spell one crew's name, of which a roster uses the first.
+const spellings: [[Str; 3]; 5] = [
+  ["Alpha", "ALPHA", "\u{a0}alpha"],
+  ["Zoë", "zoe\u{308}", "ZOË"],
+  ["\u{410}lpha", "\u{430}lpha", "\u{410}LPHA"],  // This begins with a Cyrillic A.
+  ["Zoe", "zoe", "ZOE"],
+  ["Al", "al", "AL"],
+]
+
+type CrewNumber = Int where 0 <= it <= 4
+type SpellingNumber = Int where 0 <= it <= 2
+type Request { crew: CrewNumber, spelling: SpellingNumber }
+
+fn Request.name(self) -> Text { spellings[@crew][@spelling] }
+
+test "a calendar has every named crew once, with its own duties, or nothing is printed" (
+  first: Request,
+  others: List<Request>,
+  offsets: [u8; 5],
+) with scenarios {
+  last_listed = each(0..=4)
+  var roster = "pattern E L N R\nstart 2027-01-04\n"
+  for crew in 0..=last_listed { roster.add("crew {spellings[crew][0]} {offsets[crew]}\n") }
+
+  requests = [first] + others
+  options = requests.map(request => "--crew '{request.name()}'").join(" ")
+  with_tool(() => {
+    ran = run_command("calendar - {options}", input: roster)
+    if requests.first_where(request => request.crew > last_listed) is some(unknown) {
+      expect ran == refused("the roster has no crew named {unknown.name()}")
+      return
+    }
+
+    shown = Set.of(requests.map(request => request.crew)).keys()
+    rows = ran.stdout.lines().map(line => line.words().map(cell => "{cell}"))
+    expect (ran.exit_code, rows.size) == (0, 5)
+    expect rows[0][1..] == shown.map(crew => "{spellings[crew][0]}")
+    for day in 0..4 {
+      expect rows[day + 1][2..]
+        == shown.map(crew => pick(["E", "L", "N", "R"], offsets[crew] + day))
+    }
+  })
+}
+
 test "the last --from and the last --days count" with scenarios {
   command = each("calendar", "cover")
   with_tool(() => {
