@@ -32,6 +32,8 @@
    exactly then they have the same standard pattern.
 6. The counts agree with the calendars: each day, every crew is counted once, on its own shift.
 7. A rest limit is read as exactly 60 times its hours plus its minutes, or the roster is refused.
+8. A calendar shows every crew that I named, once each and with its own duties, or nothing is
+   printed.
 
 ## Other rules
 - Counts start at 1, and every group needs a repeat. Letters may be in either case, and × works as x.

@@ -40,7 +40,11 @@ Only `check` needs the last three, with a `shift` line for each shift that the p
 by the clock times as written, and doesn't allow for the clocks changing in spring and autumn.
 
 `calendar` shows who works what, and `cover` counts the crews on each shift. Both show one cycle
-from the start date, unless you give `--from` or `--days`. `calendar --crew NAME` shows one crew.
+from the start date, unless you give `--from` or `--days`. If either is repeated, the last counts.
+
+`calendar --crew Cedar --crew Alpha` shows just the crews that you name, once each, in the order
+first named and as the roster spells them. If any name isn't in the roster, the first such name is
+reported and no calendar is printed.
 
     $ rota calendar examples/depot.rota --days 3
     Date            Alpha  Bravo  Cedar  Delta  Echo
@@ -111,12 +115,16 @@ These hold for every input, whenever the program gives an answer. They're number
    exactly when it has none of the three forms in [src/rest_notation.stet](src/rest_notation.stet),
    or comes to more than 2^63 - 1 minutes. Finding it in the file, passing it on to the check, and
    the message of a refusal are only tested.
+8. **Named crews.** The crews that are chosen for a calendar are just those that were named, once
+   each and in the order first named, with the roster's own names and offsets. With no names, all
+   are chosen. The choice is refused exactly when a name isn't in the roster. Collecting the names
+   from the command line, which one is reported, and printing the columns are only tested.
 
 **Checked on every run,** before anything is printed: a compact pattern reads back, by the proved
 parser, as the days that it was made from, and the very text that `rewrite` prints reads back as the
 proved cycle, start date, names and offsets. If either didn't, the program would stop with a panic.
 
-**Only tested:** reading roster files, finding a crew by its name, passing each command its
+**Only tested:** the rest of reading a roster, when two names are the same, passing each command its
 arguments and passing on its exit code, the wording and layout of all that's printed, speed, and
 that the rest of the program finishes without crashing. `rewrite` reads its text back with the same
 roster reader, so it wouldn't notice a line that was misread both times. On generated input, the

@@ -25,9 +25,9 @@ type Command =
 type DayCount = Int where it >= 1
 
 data CalendarOptions {
-  from: Date?,      // the first date, if not the roster's start
-  days: DayCount?,  // how many days, if not one cycle
-  crew: Text?,      // show only this crew
+  from: Date?,        // the first date, if not the roster's start
+  days: DayCount?,    // how many days, if not one cycle
+  crews: List<Text>,  // show only the crews named
 }
 
 data CoverOptions {
@@ -36,7 +36,7 @@ data CoverOptions {
 }
 
 Command is cli.Cli
-CalendarOptions is cli.Cli { from as "--from DATE", crew as "--crew NAME" }
+CalendarOptions is cli.Cli { from as "--from DATE", crews as "--crew NAME" }
 CoverOptions is cli.Cli { from as "--from DATE" }
 
 // Input that can't be used, with the message for the user.
@@ -69,11 +69,44 @@ fn read_roster(file: cli.FileOrDash) -> Roster {
   roster_file.parse(source) catch e { fail bad_file(file, e.message) }
 }
 
-fn choose_crews(roster: Roster, name: Text?) -> List<Crew> {
-  wanted = name else return roster.crews
-  crew = roster.crews.first_where(each => crew_key(each.name) == crew_key(wanted))
-    else fail BadInput { message: "the roster has no crew named {wanted}" }
-  [crew]
+// Returns the crews that are named, in the order first named, or all of them if none is.
+fn choose_crews(roster: Roster, names: [Text]) -> List<Crew> {
+  // It's refused exactly when a name isn't in the roster.
+  claim succeeds == every name in names {
+    any crew in roster.crews { crew_key(crew.name) == crew_key(name) }
+  }
+
+  // Each crew has its own name and offset, and those that are named are there once each.
+  claim if succeeds {
+    every crew in result { roster.crews.has(crew) }
+  }
+
+  claim if succeeds and not names.is_empty() {
+    result.map(crew => crew_key(crew.name)) == keys_as_first_named(names)
+  }
+
+  claim if names.is_empty() { succeeds and result == roster.crews }
+
+  if names.is_empty() { return roster.crews }
+
+  listed = Map.of(roster.crews, crew => (crew_key(crew.name), crew))
+  var chosen = List<Crew>(), seen = Set<Text>()
+  for at, name in names {
+    invariant chosen.map(crew => crew_key(crew.name)) == keys_as_first_named(names[..at])
+    invariant seen.keys() == keys_as_first_named(names[..at])
+
+    key = crew_key(name)
+    crew = listed.get(key) else fail BadInput { message: "the roster has no crew named {name}" }
+    if seen.add(key) { chosen.push(crew) }
+  }
+
+  chosen
+}
+
+spec fn keys_as_first_named(names: [Text]) -> [Text] {
+  last = names.last() else return []
+  earlier = keys_as_first_named(names[..names.size - 1])
+  if earlier.has(crew_key(last)) { earlier } else { earlier + [crew_key(last)] }
 }
 
 fn choose_period(roster: Roster, from: Date?, days: DayCount?) -> Period {
@@ -116,7 +149,7 @@ fn print_standard(text: Str) -> u8 {
 
 fn print_calendar(file: cli.FileOrDash, options: CalendarOptions) -> u8 {
   roster = read_roster(file)
-  crews = choose_crews(roster, options.crew)
+  crews = choose_crews(roster, options.crews)
   period = choose_period(roster, options.from, options.days)
   calendar.write_duties(roster, crews, period, line => Console.print(line))
   exit_ok

@@ -63,6 +63,12 @@ expect_text after 'crew A 3652422'
 expect_text out 'Fri 9999-12-31  R'
 [ "$("$PROGRAM" calendar before | cksum)" = "$("$PROGRAM" calendar after | cksum)" ]
 
+# 20,000 crews, each named twice, from the last to the first.
+{ echo 'pattern E L N R'; echo 'start 2027-01-04'; seq 20000 | sed 's/.*/crew C& &/'; } > crowd
+names=$(seq 20000 -1 1 | sed 's/^/--crew=c/')
+timeout 60 "$PROGRAM" calendar crowd $names $names > named
+tac crowd | "$PROGRAM" calendar - | cmp - named
+
 # A short pattern for 2,621,436 days, whose standard pattern has hardly any groups.
 nested=N
 for _ in $(seq 19); do nested="R E ($nested)x2 L R"; done
