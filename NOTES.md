@@ -1,25 +1,7 @@
 # Notes
 
 ## Open questions
-- **Does an offset put a crew ahead or behind?** Ahead: a crew with offset 7 works day 8 of the
-  cycle on the start date. An office that means "starts 7 days later" writes -7.
-- **Does a rest day end a run of work if a night shift spills into it?** Yes, any R ends a run. The
-  hours that spill over do count against the minutes of rest. So `6N R` passes `max-run 6`, though
-  it has some work on every date. The alternative is to count only a wholly free date.
-- **Which day does a night shift that starts after midnight belong to?** The day that it starts on,
-  so `shift N 00:30-08:30` is that day's early hours. An office that means the following night
-  would be told of 24 hours too much rest after its last night.
-- **Are `E R` and `(E R)x2` the same rotation?** Yes, since they give the same calendars.
-- **Should rest allow for the clocks changing?** It doesn't. The spec names no time zone, so every
-  day has 1,440 minutes, and a rest over the spring change is really an hour shorter than reported.
-- **May the standard pattern be longer than the one that was typed?** It may, since equal days are
-  merged before groups are sought. `(2R 5E 2R 5L R)x4 N` becomes `5E 2R 5L R N 2R (5E 2R 5L 3R)x3`,
-  and such groups nested 14 deep turn 169 characters into 131,000. The alternative is to let a group
-  split a count, which would change standard patterns that offices have already saved.
-- **Are names that only look alike the same crew?** No. A Latin and a Cyrillic A are two crews, and
-  so are names that differ by a zero-width character. The alternative is to refuse such pairs.
-- **How long may a cycle be?** The spec sets no limit, but a few characters can ask for more days
-  than memory holds. A cycle is refused if it's longer than the whole calendar, the years 0 to 9999.
+None.
 
 ## Rules that must always hold
 1. A pattern expands to exactly the days that I wrote, or I'm told where it's wrong.
@@ -34,8 +16,22 @@
 7. A rest limit is read as exactly 60 times its hours plus its minutes, or the roster is refused.
 8. A calendar shows every crew that I named, once each and with its own duties, or nothing is
    printed.
+9. A standard pattern that I've saved is still the standard pattern in every later version.
 
 ## Other rules
+- An offset puts a crew ahead: with offset 7, it works day 8 of the cycle on the start date. An
+  office that means "starts 7 days later" writes -7.
+- Any R ends a run, even if a night shift spills into it. The hours that spill over aren't rest.
+- A shift belongs to the day that it starts on, even if it starts just after midnight.
+- `E R` and `(E R)x2` are the same rotation.
+- Rest takes no account of the clocks changing. Every day has 1,440 minutes, so a rest over the
+  spring change is really an hour shorter than reported.
+- The standard pattern may be longer than what was typed, since equal days are merged before groups
+  are sought. `(2R 5E 2R 5L R)x4 N` becomes `5E 2R 5L R N 2R (5E 2R 5L 3R)x3`, and such groups
+  nested 14 deep turn 169 characters into 131,000.
+- Names that only look alike are different crews, such as a Latin and a Cyrillic A, or names that
+  differ by a zero-width character.
+- A cycle is refused if it's longer than 3,652,425 days, which are the years 0 to 9999.
 - Counts start at 1, and every group needs a repeat. Letters may be in either case, and × works as x.
 - Spaces between items are optional, except between a repeat and a letter: `(E R)x35E` is refused,
   since it may have meant `x3 5E`.

@@ -20,7 +20,8 @@ groups may nest.
 
 The standard pattern is the rotation written out once, from the day that puts its letters first in
 alphabetical order. Repeats are grouped from left to right, so it's compact but not always the
-shortest possible. Even the longest and least regular cycle takes only seconds.
+shortest possible, and may be longer than what you typed. Even the longest and least regular cycle
+takes only seconds.
 
 ## Rosters
 
@@ -34,10 +35,14 @@ for `-`. Its lines may be in any order, and `#` begins a comment.
 | `crew Bravo 8` | A one-word name and an offset. Bravo is 8 days ahead, so it works day 9 on the start date. A negative offset puts a crew behind. |
 | `shift N 22:00-06:00` | A shift starts on its own day, and ends on the next if its end isn't after its start. An end may be 24:00. |
 | `min-rest 11h` | The least rest allowed between shifts, as `11h`, `11h30m` or `690m`. Any other form, such as `11.30h` or `11H`, is refused. |
-| `max-run 6` | The most working days allowed in a row. |
+| `max-run 6` | The most working days allowed in a row. Any R ends a run, even if a night shift spills into it, so `6N R` passes. |
 
 Only `check` needs the last three, with a `shift` line for each shift that the pattern uses. It goes
 by the clock times as written, and doesn't allow for the clocks changing in spring and autumn.
+
+**Take care with a night shift that starts after midnight.** `shift N 00:30-08:30` means that day's
+early hours, and not the following night. If you meant the following night, `check` will count 24
+hours too much rest after the last N.
 
 `calendar` shows who works what, and `cover` counts the crews on each shift. Both show one cycle
 from the start date, unless you give `--from` or `--days`. If either is repeated, the last counts.
@@ -129,4 +134,5 @@ arguments and passing on its exit code, the wording and layout of all that's pri
 that the rest of the program finishes without crashing. `rewrite` reads its text back with the same
 roster reader, so it wouldn't notice a line that was misread both times. On generated input, the
 tests compare what `same`, `standard` and `check` print with plain models. They compare `calendar`
-and `cover` with each other and with a separate calendar, on dates from the year 0 to 9999.
+and `cover` with each other and with a separate calendar, on dates from the year 0 to 9999. That
+saved standard patterns don't change (rule 9) is tested with fixed examples and a plain model.

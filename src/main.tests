@@ -59,6 +59,14 @@ test "standard prints the pattern, and where it starts" with scenarios {
   })
 }
 
+test "a standard pattern stays as it was saved, even if it's longer than what was typed"
+    with scenarios {
+  with_tool(() => {
+    expect run_command("standard '(2R 5E 2R 5L R)x4 N'")
+      == printed("5E 2R 5L R N 2R (5E 2R 5L 3R)x3\nIt starts on day 48 of the given pattern.")
+  })
+}
+
 fn word(days: [Duty]) -> Text { days.map(duty => duty.symbol()).join("") }
 
 test "same and standard name the day that turning the letters finds" (
@@ -392,6 +400,12 @@ const limits = "(rests of at least 660 minutes, runs of at most 6 days)"
 test "check exits with 0 if the limits are kept" with scenarios {
   with_tool(() => {
     expect check_pattern("(2E 2L 2N 4R)x3 5E 2R") == printed("0 problems in 37 days {limits}.")
+  })
+}
+
+test "a rest day ends a run, even if a night shift spills into it" with scenarios {
+  with_tool(() => {
+    expect check_pattern("6N R") == printed("0 problems in 7 days {limits}.")
   })
 }
 
