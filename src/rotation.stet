@@ -86,9 +86,13 @@ pub proof fn one_rotation_has_one_standard(first: Cycle, second: Cycle) {
   a = standardize(first)
   b = standardize(second)
   if find_start(first, second) is some(skipped) {
-    // Go from one standard form back to its cycle, across to the other cycle, and on to its form.
+    // Go from one standard form back to its cycle,
     shifts_reverse(first, a.cycle, a.skipped)
+
+    // across to the other cycle,
     shifts_add(a.cycle, first, second, -a.skipped, skipped)
+
+    // and on to its standard form.
     shifts_add(a.cycle, second, b.cycle, skipped - a.skipped, b.skipped)
     standards_are_equal(a.cycle, b.cycle, skipped - a.skipped + b.skipped)
   } else if a.cycle == b.cycle {

@@ -43,8 +43,9 @@ proof fn repeat_is_in_reach<T: Exact>(
 
   claim width * (times - 1) + width <= reach
 
-  // The pair's group is at least a third of the whole, which is where the reach comes from.
   half = width * (times / 2)
+
+  // The pair's group is at least a third of the whole, which is where the reach comes from.
   prove 2 * half <= width * times <= 3 * half
   copies_come_again(items[at..], width, times, times / 2)
   prove come_again(items, at, half, half)
