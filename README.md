@@ -47,10 +47,6 @@ hours too much rest after the last N.
 `calendar` shows who works what, and `cover` counts the crews on each shift. Both show one cycle
 from the start date, unless you give `--from` or `--days`. If either is repeated, the last counts.
 
-`calendar --crew Cedar --crew Alpha` shows just the crews that you name, once each, in the order
-first named and as the roster spells them. If any name isn't in the roster, the first such name is
-reported and no calendar is printed.
-
     $ rota calendar examples/depot.rota --days 3
     Date            Alpha  Bravo  Cedar  Delta  Echo
     Mon 2027-01-04  E      R      R      N      E
@@ -61,6 +57,10 @@ reported and no calendar is printed.
     Date            Early  Late  Night  Rest
     Tue 2027-01-05      2     0      1     2
     Wed 2027-01-06      2     1      0     2
+
+`calendar --crew Cedar --crew Alpha` shows just the crews that you name, once each, in the order
+first named and as the roster spells them. If any name isn't in the roster, the first such name is
+reported and no calendar is printed.
 
 `check` finds short rests and long runs. Every crew works the whole cycle, so each meets them all.
 
