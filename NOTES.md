@@ -17,6 +17,11 @@ None.
 8. A calendar shows every crew that I named, once each and with its own duties, or nothing is
    printed.
 9. A standard pattern that I've saved is still the standard pattern in every later version.
+10. Every gap in the span is reported, and no other. If there's none, no date, past or future, is
+    short.
+11. No other offsets that leave my kept crews alone have less shortfall than those that `stagger`
+    prints.
+12. Staggering changes only offsets, and never a kept crew's.
 
 ## Other rules
 - An offset puts a crew ahead: with offset 7, it works day 8 of the cycle on the start date. An
@@ -46,5 +51,14 @@ None.
 - `rewrite` gives each crew an offset from 0 to one less than the standard cycle's length. It
   ends the file with a line break if there was none.
 - `same` and `standard` name the earliest day that fits, if several do.
-- `check` lists the short rests and then the long runs, each once and in the order of their days.
+- `check` lists the short rests, the long runs and then the gaps, each once and in the order of
+  their days. One date's gaps are in the order E, L, N.
 - A calendar or a count that would pass 9999-12-31 is refused before anything is printed.
+- A need's number may have leading zeros, but no sign. `need N 0` counts as a `need` line, and gives
+  all seven weekdays for N, so no other line may give one.
+- A need of 0 is the same as none when the span is chosen, so `need E 0 Sun` alone spans one cycle.
+- A weekday that's given twice is reported at the word that repeats it, or at the start of a line
+  that names no days.
+- `stagger` prints no dates, so unlike `check` it accepts a span that passes 9999-12-31.
+- `stagger` refuses a cycle of over 100 days as written, even if it repeats a shorter one or every
+  crew is kept. Naming a crew twice with `--keep` keeps it once.
