@@ -536,6 +536,15 @@ test "check prints what a plain model finds, for any times and limits" (office: 
   })
 }
 
+test "every command refuses a weekday that's needed twice" with scenarios {
+  command = each("check", "calendar", "cover", "rewrite")
+  roster = "pattern E R\nstart 2027-01-04\ncrew Alpha 0\nneed E 1 Mon-Fri\nneed E 2 Fri Sat\n"
+  with_tool(() => {
+    expect run_command("{command} -", input: roster)
+      == refused("-: line 5, column 10: Fri is given twice for E")
+  })
+}
+
 test "check refuses a roster that it can't measure" with scenarios {
   with_tool(() => {
     expect run_command("check depot") == refused(`depot: there is no "shift N" line`)

@@ -2,6 +2,7 @@
 import time { Date }
 import unicode
 import ./cycle { AnyDay, Cycle, Duty, duty_at, turns_are_ignored }
+import ./needs { Needs }
 import ./rests { ShiftTimes }
 import ./rotation { Standard, is_shifted }
 import ./runs { DayLimit }
@@ -12,7 +13,7 @@ pub data Crew { name: Text, offset: Int }
 // Two names mean the same crew exactly when their keys are equal.
 pub fn crew_key(name: Str) -> Text { unicode.name_key(name) }
 
-pub data Roster { cycle: Cycle, start: Date, crews: List<Crew> }
+pub data Roster { cycle: Cycle, start: Date, crews: List<Crew>, needs: Needs = Map() }
 
 // What a cycle is checked against. `min_rest` is in minutes.
 pub data Rules { times: ShiftTimes, min_rest: Int, max_run: DayLimit }
@@ -56,6 +57,7 @@ pub fn Roster.standardized(self) -> Roster {
 pub spec fn is_standardized(roster: Roster, moved: Roster) -> Bool {
   rotation.is_standard(moved.cycle)
     and moved.start == roster.start
+    and moved.needs == roster.needs
     and moved.crews.size == roster.crews.size
     and every at, crew in roster.crews {
       keeps_calendar(crew, roster.cycle, moved.crews[at], moved.cycle)

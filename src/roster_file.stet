@@ -4,6 +4,7 @@ import time { Date, TimeOfDay }
 import unicode
 import ./compact
 import ./cycle { Cycle, Duty }
+import ./needs { Need, Needs, Weekday, weekday_names }
 import ./pattern
 import ./rest_notation { spells_minutes }
 import ./rests { Hours, MinuteOfDay, ShiftTimes }
@@ -52,6 +53,7 @@ type Draft {
   start: Date? = none,
   crews: List<Crew> = [],
   crew_keys: Set<Text> = Set(),
+  needs: Needs = Map(),
   times: ShiftTimes = Map(),
   min_rest: Int? = none,
   max_run: DayLimit? = none,
@@ -96,7 +98,7 @@ fn Draft.roster(self) -> Roster {
   cycle = @cycle else fail missing("pattern")
   start = @start else fail missing("start")
   if @crews.is_empty() { fail missing("crew") }
-  Roster { cycle, start, crews: @crews }
+  Roster { cycle, start, crews: @crews, needs: @needs }
 }
 
 // The limits have no defaults, so a roster can't pass a check because one was forgotten.
@@ -114,13 +116,14 @@ fn Draft.read_line(edit self, line: Line) {
     "pattern" => @read_pattern(line)
     "start" => @read_start(line)
     "crew" => @read_crew(line)
+    "need" => @read_need(line)
     "shift" => @read_shift(line)
     "min-rest" => @read_min_rest(line)
     "max-run" => @read_max_run(line)
     else => {
       fail @mistake(
         line.keyword.offset,
-        "expected pattern, start, crew, shift, min-rest or max-run",
+        "expected pattern, start, crew, need, shift, min-rest or max-run",
       )
     }
   }
@@ -150,10 +153,51 @@ fn Draft.read_crew(edit self, line: Line) {
   @crews.push(Crew { name: name.text, offset })
 }
 
+fn Draft.read_need(edit self, line: Line) {
+  [letter, number, ..] = line.values else fail @wrong_form(line, "need E 2 Mon-Fri")
+  duty = @shift_named(letter)
+  need = parse_need(number.text) else fail @mistake(number.offset, "expected 0 to 999 crews")
+  if line.values.size == 2 {
+    for weekday in 0..7 { @ask_for(need, duty, weekday, line.keyword) }
+  }
+
+  for word in line.values[2..] {
+    weekdays = parse_weekdays(word.text)
+      else fail @mistake(word.offset, "expected a day or a range, such as Sun or Mon-Fri")
+    for weekday in weekdays { @ask_for(need, duty, weekday, word) }
+  }
+}
+
+fn Draft.ask_for(edit self, need: Need, duty: Duty, weekday: Weekday, word: Word) {
+  if @needs.has((duty, weekday)) {
+    fail @mistake(word.offset, "{weekday_names[weekday]} is given twice for {duty.symbol()}")
+  }
+
+  @needs[(duty, weekday)] = need
+}
+
+fn parse_need(text: Str) -> Need? { Need.of(try text.parse_digits(10)) }
+
+// Reads a day, or a range that may wrap past Sunday.
+fn parse_weekdays(text: Str) -> List<Weekday>? {
+  (from, to) = text.cut('-')
+  first = try parse_weekday(from)
+  last = try parse_weekday(to else from)
+  List<Weekday>.filled_by((last - first).floor_mod(7) + 1, later => (first + later) % 7)
+}
+
+fn parse_weekday(text: Str) -> Weekday? {
+  try weekday_names.find_where(name => name.equals_no_case_ascii(text))
+}
+
+fn Draft.shift_named(self, letter: Word) -> Duty {
+  Duty.all.first_where(each => each != :rest and each.symbol() == letter.text.upper_ascii())
+    else fail @mistake(letter.offset, "expected E, L or N")
+}
+
 fn Draft.read_shift(edit self, line: Line) {
   [letter, span] = line.values else fail @wrong_form(line, "shift N 22:00-06:00")
-  duty = Duty.all.first_where(each => each != :rest and each.symbol() == letter.text.upper_ascii())
-    else fail @mistake(letter.offset, "expected E, L or N")
+  duty = @shift_named(letter)
   @only_once(line, "shift {duty.symbol()}")
   @times[duty] = parse_hours(span.text) else fail @mistake(span.offset, "expected HH:MM-HH:MM")
 }

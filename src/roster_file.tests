@@ -227,6 +227,58 @@ test "a rest limit may be zero, have over 59 minutes, or be the largest that fit
   expect min_rest_read("153722867280912931h") is none
 }
 
+// Returns what's asked of a shift from Monday to Sunday, with - where nothing is.
+fn week_asked(lines: Str, duty: Duty) -> Text {
+  asked = parse("{full}\n{lines}").needs
+  List.filled_by(7, day => asked.get((duty, day)).map(need => "{need}") else "-").join(" ")
+}
+
+test "a need is for every day, or for the days and ranges that it names" {
+  expect week_asked("need N 1", :night) == "1 1 1 1 1 1 1"
+  expect week_asked("need N 1", :early) == "- - - - - - -"
+  expect week_asked("need E 2 Mon-Fri\nneed E 1 Sat Sun", :early) == "2 2 2 2 2 1 1"
+  expect week_asked("need l 999 sAT-mon WED # Thu\nneed E 3", :late) == "999 - 999 - - 999 999"
+  expect week_asked("need E 0 Mon-Mon\nneed E 0007 Tue", :early) == "0 7 - - - - -"
+}
+
+test "a range has the days that are met in walking from its first to its last" {
+  names: List<Text> = ["Mon", "Tue", "Wed", "Thu", "Fri", "Sat", "Sun"]
+  first = each(0..7)
+  length = each(1..=7)
+  walked = (names + names)[first..first + length]
+  expect week_asked("need E 1 {walked[0]}-{walked[length - 1]}", :early)
+    == names.map(name => if walked.has(name) { "1" } else { "-" }).join(" ")
+}
+
+test "a need has to have a shift and a number from 0 to 999" {
+  expect mistake(each("need", "need E"))
+    == `line 1, column 1: expected a line such as "need E 2 Mon-Fri"`
+  expect mistake("need {each("R", "EL", "1")} 1") == "line 1, column 6: expected E, L or N"
+}
+
+test "a need's number is just digits" {
+  number = each("1000", "-1", "-0", "+1", "1.0", "1_0", "٢", "Mon", "99999999999999999999")
+  expect mistake("need E {number}") == "line 1, column 8: expected 0 to 999 crews"
+}
+
+test "a need's other words have to be days or ranges" {
+  word = each("Monday", "Mo", "Mon-", "-Mon", "-", "Mon-Tue-Wed", "Mon,Tue", "Mon–Fri", "2", "ſat")
+  expect mistake("need E 1 Sun {word}")
+    == "line 1, column 14: expected a day or a range, such as Sun or Mon-Fri"
+}
+
+test "a weekday can't be given twice for one shift, even with the same number" {
+  expect mistake("need E 1 Mon mon") == "line 1, column 14: Mon is given twice for E"
+  expect mistake("need L 1 Sat-Tue Tue-Wed") == "line 1, column 18: Tue is given twice for L"
+  expect mistake("need N 0\nneed n 0 Sun") == "line 2, column 10: Sun is given twice for N"
+  expect mistake("need N 1 Thu\nneed N 2") == "line 2, column 1: Thu is given twice for N"
+}
+
+test "standardizing keeps the needs as they were written" {
+  rest = "start 2027-01-04\nneed  e 02 sat-MON\tWed # x\nneed N 0\n"
+  expect standardize("pattern R E\ncrew A 0\n{rest}") == "pattern E R\ncrew A 1\n{rest}"
+}
+
 fn damaged(position: u16, inserted: Str, cut: u8) -> Text {
   at = Int(position) % full.size
   "{full[..at]}{inserted}{full[min(at + cut, full.size)..]}"
