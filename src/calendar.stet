@@ -30,6 +30,8 @@ pub fn write_cover(roster: Roster, period: Period, print: fn(Str)) {
   })
 }
 
+pub fn date_label(date: Date) -> Text { zone.format("%a %F", date.start_of_day()) }
+
 const date_width = "Mon 2027-01-04".size
 
 // Each column is as wide as its heading, and has room for a letter even if that takes none.
@@ -44,8 +46,7 @@ fn write_table(
   print(row("Date", headings, widths))
   for number in period.first.day_number()..=period.last.day_number() {
     date = Date.from_day_number(number)
-    label = zone.format("%a %F", date.start_of_day())
-    print(row(label, cells_on(time.days_between(start, date)), widths))
+    print(row(date_label(date), cells_on(time.days_between(start, date)), widths))
   }
 }
 

@@ -6,6 +6,7 @@ import time { Date }
 import ./calendar { Period }
 import ./compact
 import ./cycle { Cycle }
+import ./gaps { Gap }
 import ./pattern
 import ./report
 import ./roster { Crew, Roster, crew_key }
@@ -20,7 +21,7 @@ type Command =
   | calendar(roster: cli.FileOrDash, CalendarOptions)  // print each crew's duty, date by date
   | cover(roster: cli.FileOrDash, CoverOptions)  // count the crews on each shift, date by date
   | rewrite(roster: cli.FileOrDash)  // print the roster on its standard pattern
-  | check(roster: cli.FileOrDash)  // find short rests and long runs of work
+  | check(roster: cli.FileOrDash)  // find short rests, long runs of work and short cover
 
 type DayCount = Int where it >= 1
 
@@ -174,19 +175,39 @@ fn rewrite(file: cli.FileOrDash) -> u8 {
   exit_ok
 }
 
+// A roster that needs nothing has no span, so its cycle may run past the year 9999.
+fn find_gaps(roster: Roster) -> List<Gap> {
+  if roster.needs.is_empty() { return [] }
+
+  span = gaps.span(roster)
+  if Period.lasting(roster.start, span) is none {
+    fail BadInput {
+      message: "checking cover for {span.with_commas()} days would run past the year 9999",
+    }
+  }
+
+  gaps.find(roster)
+}
+
 fn check_limits(file: cli.FileOrDash) -> u8 {
-  // The exit code is 0 if the roster that was read keeps its limits, and 1 if it doesn't.
+  // The exit code is 0 if the roster that was read keeps its limits and has no gap, and
+  // otherwise 1.
   claim if succeeds {
     last roster_file.parse_with_rules returned parsed
-      and result == if report.keeps_limits(parsed.0.cycle, parsed.1) { 0 } else { 1 }
+      and last find_gaps returned found
+      and result
+        == if report.keeps_limits(parsed.0.cycle, parsed.1) and found.is_empty() { 0 } else { 1 }
   }
 
   source = read_source(file)
   (roster, rules) = roster_file.parse_with_rules(source) catch e { fail bad_file(file, e.message) }
   problems = report.problems(roster.cycle, rules)
+  found = find_gaps(roster)
   for problem in problems { Console.print(problem) }
-  Console.print(report.summary(roster.cycle, rules, problems.size))
-  if problems.is_empty() { exit_ok } else { exit_no }
+  for gap in found { Console.print(report.describe_gap(gap, roster.start)) }
+  count = problems.size + found.size
+  Console.print(report.summary(roster, rules, count))
+  if count == 0 { exit_ok } else { exit_no }
 }
 
 fn run(command: Command) -> u8 {

@@ -1,7 +1,10 @@
 // Checks a cycle against the office's limits, and puts what it finds in words.
+import time { Date }
+import ./calendar
 import ./cycle { AnyDay, Cycle }
+import ./gaps { Gap }
 import ./rests { Rest, is_rested_after }
-import ./roster { Rules }
+import ./roster { Roster, Rules }
 import ./runs { LongRuns, Run, works_for }
 
 part proofs/report
@@ -42,9 +45,15 @@ pub fn problems(cycle: Cycle, rules: Rules) -> List<Text> {
   short + long
 }
 
-pub fn summary(cycle: Cycle, rules: Rules, problem_count: Int) -> Text {
-  limits = "rests of at least {minutes(rules.min_rest)}, runs of at most {days(rules.max_run)}"
-  "{problem_count.with_noun("problem", "problems")} in {days(cycle.days.size)} ({limits})."
+pub fn summary(roster: Roster, rules: Rules, problem_count: Int) -> Text {
+  var limits = "rests of at least {minutes(rules.min_rest)}, runs of at most {days(rules.max_run)}"
+  if not roster.needs.is_empty() { limits.add(", cover for {days(gaps.span(roster))}") }
+  "{problem_count.with_noun("problem", "problems")} in {days(roster.cycle.days.size)} ({limits})."
+}
+
+pub fn describe_gap(gap: Gap, start: Date) -> Text {
+  date = calendar.date_label(Date.from_day_number(start.day_number() + gap.day))
+  "Short cover: {date} has {gap.crews} on {gap.shift.symbol()} and needs {gap.need}."
 }
 
 fn describe_rest(rest: Rest, cycle: Cycle) -> Text {

@@ -1,0 +1,68 @@
+// A slow model of needs and gaps, taken from the ticket's words. It shares no code with the
+// program.
+import ./cycle { Duty }
+import ./plain_dates
+
+const weekdays: List<Text> = ["Mon", "Tue", "Wed", "Thu", "Fri", "Sat", "Sun"]
+
+pub type SmallNeed = Int where 0 <= it <= 3
+
+// What's asked of one shift. A weekday may have no line.
+pub type Asked = daily(SmallNeed) | weekly([SmallNeed?; 7])
+
+// `start` is a date as plain_dates counts them, and `asked` is for E, L and N.
+pub data Depot { days: List<Duty>, start: Int, offsets: List<Int>, asked: [Asked; 3] }
+
+pub data Shortage { date: Int, letter: Text, crews: Int, need: Int }
+
+fn letter(shift: Int) -> Text { "ELN"[shift..shift + 1] }
+
+pub fn Depot.file(self) -> Text {
+  pattern = @days.map(duty => duty.symbol()).join("")
+  var file = "pattern {pattern}\nstart {plain_dates.text(@start)}\n"
+  for at, offset in @offsets { file.add("crew C{at} {offset}\n") }
+  for shift, asked in @asked {
+    match asked {
+      :daily(need) => file.add("need {letter(shift)} {need}\n")
+      :weekly(week) => for at, name in weekdays {
+        if week[at] is some(need) { file.add("need {letter(shift)} {need} {name}\n") }
+      }
+    }
+  }
+
+  file
+}
+
+fn Depot.need(self, shift: Int, date: Int) -> Int {
+  match @asked[shift] {
+    :daily(need) => need
+    :weekly(week) => week[weekdays.find(plain_dates.weekday(date)) else panic("a weekday")] else 0
+  }
+}
+
+pub fn Depot.span(self) -> Int {
+  is_steady = every shift in 0..3 {
+    every date in 0..7 { @need(shift, date) == @need(shift, date + 1) }
+  }
+
+  var span = @days.size
+  while not is_steady and span % 7 != 0 { span += @days.size }
+  span
+}
+
+pub fn Depot.shortages(self, first: Int, days: Int) -> List<Shortage> {
+  var found = List<Shortage>()
+  for date in first..first + days {
+    duties =
+      @offsets.map(offset => @days[(offset % @days.size + date - @start).floor_mod(@days.size)])
+    for shift in 0..3 {
+      crews = duties.count(duty => Int(duty) == shift)
+      need = @need(shift, date)
+      if crews < need {
+        found.push(Shortage { date, letter: letter(shift), crews, need })
+      }
+    }
+  }
+
+  found
+}
