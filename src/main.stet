@@ -177,6 +177,13 @@ fn rewrite(file: cli.FileOrDash) -> u8 {
 
 // A roster that needs nothing has no span, so its cycle may run past the year 9999.
 fn find_gaps(roster: Roster) -> List<Gap> {
+  claim if succeeds { result.is_empty() == gaps.is_always_covered(roster) }
+  claim if succeeds { gaps.lists_gaps(result, roster, 3 * gaps.span(roster)) }
+
+  // It's refused exactly when there's a need and the span's last date is past the year 9999.
+  claim fails
+    == (not roster.needs.is_empty() and roster.start.plus_days(gaps.span(roster) - 1) is none)
+
   if roster.needs.is_empty() { return [] }
 
   span = gaps.span(roster)
@@ -190,13 +197,16 @@ fn find_gaps(roster: Roster) -> List<Gap> {
 }
 
 fn check_limits(file: cli.FileOrDash) -> u8 {
-  // The exit code is 0 if the roster that was read keeps its limits and has no gap, and
-  // otherwise 1.
+  // The exit code is 0 if the roster that was read keeps its limits and is never short, on any day
+  // past or future, and otherwise 1.
   claim if succeeds {
     last roster_file.parse_with_rules returned parsed
-      and last find_gaps returned found
       and result
-        == if report.keeps_limits(parsed.0.cycle, parsed.1) and found.is_empty() { 0 } else { 1 }
+        == if report.keeps_limits(parsed.0.cycle, parsed.1) and gaps.is_always_covered(parsed.0) {
+          0
+        } else {
+          1
+        }
   }
 
   source = read_source(file)

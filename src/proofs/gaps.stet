@@ -1,0 +1,43 @@
+part of gaps
+
+// Whole turns of the cycle don't change who's on a shift.
+pub proof fn crews_come_round(roster: Roster, shift: Duty, day: Int, turns: Int) {
+  claim crews_at(roster, shift, day + turns * roster.cycle.days.size)
+    == crews_at(roster, shift, day)
+
+  later = day + turns * roster.cycle.days.size
+  prove every crew in roster.crews {
+    duty_at(roster.cycle, crew.offset + later) == duty_at(roster.cycle, crew.offset + day)
+  }
+}
+
+// Every day is like one in the span.
+proof fn shortage_comes_round(roster: Roster, shift: Duty, day: Int) {
+  claim is_short(roster, shift, day) == is_short(roster, shift, day.floor_mod(span(roster)))
+
+  spans = day.floor_div(span(roster))
+  first = day.floor_mod(span(roster))
+  if span(roster) == roster.cycle.days.size {
+    crews_come_round(roster, shift, first, spans)
+  } else {
+    crews_come_round(roster, shift, first, 7 * spans)
+  }
+
+  if span(roster) % 7 == 0 { prove day == first + 7 * (spans * (span(roster) / 7)) }
+}
+
+// No day is ever short exactly when the span has no gap.
+proof fn span_decides(roster: Roster, found: [Gap]) {
+  require lists_gaps(found, roster, 3 * span(roster))
+  claim found.is_empty() == is_always_covered(roster)
+
+  if found.first() is some(gap) {
+    prove not is_covered_on(AnyDay { number: gap.day }, roster)
+  } else {
+    prove every day: AnyDay { is_covered_on(day, roster) } by {
+      prove every shift: Duty { not is_short(roster, shift, day.number) } by {
+        shortage_comes_round(roster, shift, day.number)
+      }
+    }
+  }
+}
