@@ -66,3 +66,23 @@ pub fn Depot.shortages(self, first: Int, days: Int) -> List<Shortage> {
 
   found
 }
+
+pub fn Depot.shortfall(self) -> Int { @shortages(@start, @span()).sum(gap => gap.need - gap.crews) }
+
+// Tries every choice of offsets. `kept` has the positions of the crews that mustn't move.
+pub fn Depot.staggered(self, kept: [Int]) -> Depot {
+  size = @days.size
+  var choices: List<List<Int>> = [[]]
+  for at, own in @offsets {
+    remainders = List.filled_by(size, each => each).filter(each => each != own.floor_mod(size))
+    offsets = if kept.has(at) { List.filled(1, own) } else { remainders + [own] }
+    choices = choices.flat_map(earlier => offsets.map(offset => earlier + [offset]))
+  }
+
+  best = choices.min_by(offsets => {
+    moved = List.filled_by(offsets.size, at => Int(offsets[at] != @offsets[at])).sum()
+    (Depot { ..self, offsets }.shortfall(), moved, offsets.map(offset => offset.floor_mod(size)))
+  })
+
+  Depot { ..self, offsets: best else panic("there's always the choice of moving nobody") }
+}
