@@ -12,6 +12,7 @@ import ./report
 import ./roster { Crew, Roster, crew_key }
 import ./roster_file
 import ./rotation
+import ./stagger { Kept, Refusal }
 
 // Expands, checks and compares crew rotations, such as "(2E 2L 2N 4R)x3 5E 2R".
 type Command =
@@ -22,6 +23,7 @@ type Command =
   | cover(roster: cli.FileOrDash, CoverOptions)  // count the crews on each shift, date by date
   | rewrite(roster: cli.FileOrDash)  // print the roster on its standard pattern
   | check(roster: cli.FileOrDash)  // find short rests, long runs of work and short cover
+  | stagger(roster: cli.FileOrDash, StaggerOptions)  // print the roster with the best offsets
 
 type DayCount = Int where it >= 1
 
@@ -36,9 +38,14 @@ data CoverOptions {
   days: DayCount?,  // how many days, if not one cycle
 }
 
+data StaggerOptions {
+  kept: List<Text>,  // don't move the crews named
+}
+
 Command is cli.Cli
 CalendarOptions is cli.Cli { from as "--from DATE", crews as "--crew NAME" }
 CoverOptions is cli.Cli { from as "--from DATE" }
+StaggerOptions is cli.Cli { kept as "--keep NAME" }
 
 // Input that can't be used, with the message for the user.
 type BadInput { message: Text }
@@ -220,6 +227,36 @@ fn check_limits(file: cli.FileOrDash) -> u8 {
   if count == 0 { exit_ok } else { exit_no }
 }
 
+fn choose_kept(roster: Roster, names: [Text]) -> Kept {
+  if names.is_empty() { return Set() }
+  Set.of(choose_crews(roster, names).map(crew => crew.name))
+}
+
+fn explain(refusal: Refusal, days: Int) -> Text {
+  match refusal {
+    :no_needs => `there is no "need" line`
+    :long_cycle =>
+      "the cycle has {days.with_commas()} days, and stagger takes at most {stagger.max_cycle_days}"
+    :too_many_choices(movable) => {
+      limit = "over {stagger.max_choices.with_commas()} choices of offsets"
+      "{movable.with_commas()} crews on {days} days have {limit}, so hold some still with --keep"
+    }
+  }
+}
+
+fn print_staggered(file: cli.FileOrDash, options: StaggerOptions) -> u8 {
+  source = read_source(file)
+  roster = roster_file.parse(source) catch e { fail bad_file(file, e.message) }
+  kept = choose_kept(roster, options.kept)
+  best = stagger.best(roster, kept) catch e {
+    fail bad_file(file, explain(e, roster.cycle.days.size))
+  }
+
+  Console.print(roster_file.with_offsets(source, roster, best.roster).trim_suffix("\n"))
+  if best.shortfall == 0 { return exit_ok }
+  io.report(exit_no, "rota: the least shortfall is {best.shortfall}")
+}
+
 fn run(command: Command) -> u8 {
   match command {
     :expand(text) => expand(text)
@@ -229,6 +266,7 @@ fn run(command: Command) -> u8 {
     :cover(file, options) => print_cover(file, options)
     :rewrite(file) => rewrite(file)
     :check(file) => check_limits(file)
+    :stagger(file, options) => print_staggered(file, options)
   }
 }
 

@@ -443,7 +443,7 @@ fn with_min_rest(limit: Str) -> Text {
 const bad_limit = "-: line 6, column 10: expected a time with its unit, such as 11h, 11h30m or 690m"
 
 test "every command refuses a rest limit of 11.30h" with scenarios {
-  command = each("check", "calendar", "cover", "rewrite")
+  command = each("check", "calendar", "cover", "rewrite", "stagger")
   with_tool(() => {
     expect run_command("{command} -", input: with_min_rest("11.30h")) == refused(bad_limit)
   })
@@ -670,8 +670,86 @@ test "check adds the gaps that a plain model finds to what it said without needs
   })
 }
 
+fn four_crews(offsets: [Int; 4]) -> Text {
+  """
+    pattern 2E 2L 2N 2R
+    start 2027-01-04
+    crew Alpha {offsets[0]}
+    crew Bravo {offsets[1]}
+    crew Cedar {offsets[2]}
+    crew Delta {offsets[3]}
+    need E 1
+    need L 1
+    need N 1
+    """
+}
+
+test "stagger moves the fewest crews that close every gap, and then check passes" with scenarios {
+  with_tool(() => {
+    ran = run_command("stagger -", input: four_crews([0, 1, -3, 3]) + "\n")
+    expect ran == printed(four_crews([7, 1, -3, 3]))
+    expect check_roster(ran.stdout).exit_code == 0
+    expect run_command("stagger -", input: ran.stdout) == ran
+  })
+}
+
+test "stagger leaves alone every crew that --keep names" with scenarios {
+  roster = four_crews([0, 1, -3, 3]) + "\n"
+  with_tool(() => {
+    expect run_command("stagger - --keep alpha", input: roster) == printed(four_crews([0, 2, 4, 6]))
+    expect run_command("stagger - --keep ALPHA --keep Cedar --keep '\u{a0}alpha'", input: roster)
+      == left_short(four_crews([0, 1, -3, 3]), 3)
+    expect run_command("stagger - --keep Nobody --keep Alpha --keep Else", input: roster)
+      == refused("the roster has no crew named Nobody")
+  })
+}
+
+fn left_short(roster: Str, shortfall: Int) -> CommandResult {
+  CommandResult {
+    ..printed(roster, exit_code: 1),
+    stderr: "rota: the least shortfall is {shortfall}\n",
+  }
+}
+
+test "stagger still prints the roster if gaps are left, and exits with 1" with scenarios {
+  roster = """
+    pattern 5E 2R
+    start 2027-01-04
+    crew Alpha 0
+    crew Bravo 0
+    need E 2 Mon-Fri
+    need E 1 Sat Sun
+    """
+  with_tool(() => {
+    expect run_command("stagger -", input: "{roster}\n") == left_short(roster, 2)
+    expect run_command("stagger -", input: "{roster}\nneed N 999")
+      == left_short("{roster}\nneed N 999", 6995)
+  })
+}
+
+test "stagger changes only the moved offsets, and adds a final line break" with scenarios {
+  before = "\u{feff}crew 0\t+04 # 0\r\npattern (e r)×2\n\nneed e 01\nstart 9999-12-31\n crew 4  -0"
+  with_tool(() => {
+    expect run_command("stagger -", input: before) == printed(before.replace("-0", "1"))
+    expect run_command("stagger - --keep 4", input: "{before}\n\n")
+      == printed(before.replace("+04", "1") + "\n")
+  })
+}
+
+test "stagger prints nothing if it has no needs to meet, or would have to guess" with scenarios {
+  crews = "start 2027-01-04\ncrew A 0\ncrew B 0\ncrew C 0\ncrew D 0\ncrew E 0\ncrew F 0\nneed E 1\n"
+  choices = "6 crews on 47 days have over 10,000,000,000 choices of offsets"
+  with_tool(() => {
+    expect run_command("stagger depot") == refused(`depot: there is no "need" line`)
+    expect run_command("stagger -", input: "pattern 100E R\n{crews}")
+      == refused("-: the cycle has 101 days, and stagger takes at most 100")
+    expect run_command("stagger -", input: "pattern 7E 7L 7N 26R\n{crews}")
+      == refused("-: {choices}, so hold some still with --keep")
+  })
+}
+
 test "every command refuses a weekday that's needed twice" with scenarios {
-  command = each("check", "calendar", "cover", "rewrite")
+  command = each("check", "calendar", "cover", "rewrite", "stagger")
   roster = "pattern E R\nstart 2027-01-04\ncrew Alpha 0\nneed E 1 Mon-Fri\nneed E 2 Fri Sat\n"
   with_tool(() => {
     expect run_command("{command} -", input: roster)
@@ -686,7 +764,7 @@ test "check refuses a roster that it can't measure" with scenarios {
 }
 
 test "no command prints anything from a roster that's wrong at its end" with scenarios {
-  command = each("calendar", "cover", "rewrite", "check")
+  command = each("calendar", "cover", "rewrite", "check", "stagger")
   with_tool(() => {
     expect run_command("{command} -", input: "{depot}\ncrew D x")
       == refused("-: line 6, column 8: expected an offset in days")

@@ -268,7 +268,7 @@ fn Draft.mistake(self, offset: Size, problem: Str) -> Mistake {
 // Returns the file with the standard pattern and offsets to match. All else stays as it was
 // written, but for a line break at the end if there was none.
 pub fn standardize(source: Str) -> Text {
-  // This rests on the check below, since the editing of the text isn't proved.
+  // This rests on the check in `finished`, since the editing of the text isn't proved.
   claim if succeeds {
     is_standardized(parse(source), parse(result)) and result.ends_with("\n")
   }
@@ -276,7 +276,25 @@ pub fn standardize(source: Str) -> Text {
   claim if parse(source) succeeds { succeeds }
 
   roster = parse(source).standardized()
-  var text = with_roster(source, roster)
+  offsets = roster.crews.map(crew => some(crew.offset))
+  finished(edited(source, compact.write(roster.cycle), offsets), roster)
+}
+
+// Returns the file that `before` was read from, with the offsets that differ in `after`. All else
+// stays as it was written, but for a line break at the end if there was none.
+pub fn with_offsets(source: Str, before: Roster, after: Roster) -> Text {
+  // This rests on the check in `finished`, since the editing of the text isn't proved.
+  claim parse(result) == after and result.ends_with("\n")
+
+  offsets = List<Int?>.filled_by(after.crews.size, at => {
+    if after.crews[at] == before.crews[at] { none } else { after.crews[at].offset }
+  })
+
+  finished(edited(source, none, offsets), after)
+}
+
+// Ends an edited file with a line break, and checks that it reads as the roster that was meant.
+fn finished(take text: Text, roster: Roster) -> Text {
   if not text.ends_with("\n") { text.add("\n") }
 
   // Crews will work to this file, so a slip in the editing must never get out.
@@ -285,18 +303,21 @@ pub fn standardize(source: Str) -> Text {
   text
 }
 
-// Puts a roster's pattern and offsets in place of those in a valid file that has the same crews.
-fn with_roster(source: Str, roster: Roster) -> Text {
+// Puts a pattern, and an offset for each crew, in place of those in a valid file. Where none is
+// given, the file's own stays.
+fn edited(source: Str, new_pattern: Text?, offsets: [Int?]) -> Text {
   var output = "", copied = 0, crews_seen = 0
   for line in split_lines(source) {
     last = line.values[line.values.size - 1]
     match line.keyword.text {
       "pattern" => {
-        output.add("{source[copied..line.values[0].offset]}{compact.write(roster.cycle)}")
+        written = new_pattern else continue
+        output.add("{source[copied..line.values[0].offset]}{written}")
       }
       "crew" => {
-        output.add("{source[copied..last.offset]}{roster.crews[crews_seen].offset}")
         crews_seen += 1
+        offset = offsets[crews_seen - 1] else continue
+        output.add("{source[copied..last.offset]}{offset}")
       }
       else => continue
     }

@@ -91,6 +91,20 @@ test "any file keeps its calendars and its other text, and gets offsets within t
   }
 }
 
+test "new offsets change nothing else in any file" (
+  cycle: Cycle,
+  offsets: [Int; 3],
+  moves: [u8?; 3],
+  layouts: [Layout; 6],
+  pattern_line: PatternLine,
+) {
+  written = "({cycle.spelled_out()})×2"
+  moved = List.filled_by(3, at => moves[at].map(offset => Int(offset)) else offsets[at])
+  source = file_with(written, offsets, layouts, pattern_line)
+  expected = file_with(written, moved, layouts, pattern_line)
+  expect with_offsets(source, parse(source), parse(expected)) == expected
+}
+
 test "a standardized file gives the old calendar, and is already standard" (
   others: List<Duty>,
   offset: Int,
