@@ -55,6 +55,16 @@ pub spec fn lists_gaps(gaps: [Gap], roster: Roster, end: Int) -> Bool {
     }
 }
 
+// The number of crews that are missing at a place.
+pub spec fn missing_at(roster: Roster, at: Int) -> Int {
+  shift = shifts[at.floor_mod(3)]
+  max(need_at(roster, shift, at.floor_div(3)) - crews_at(roster, shift, at.floor_div(3)), 0)
+}
+
+pub spec fn shortfall(roster: Roster) -> Int {
+  range_list(0, 3 * span(roster)).sum(at => missing_at(roster, at))
+}
+
 pub spec fn is_same_all_week(needs: Needs, shift: Duty) -> Bool {
   every weekday in 0..7 {
     (needs.get((shift, weekday)) else 0) == (needs.get((shift, 0)) else 0)
@@ -107,13 +117,18 @@ pub fn find(roster: Roster) -> List<Gap> {
   require span(roster) <= max_days
   claim lists_gaps(result, roster, 3 * span(roster))
   claim result.is_empty() == is_always_covered(roster)
+  claim result.sum(gap => gap.need - gap.crews) == shortfall(roster)
 
   var found = List<Gap>()
   for day in 0..span(roster) {
     invariant lists_gaps(found, roster, 3 * day)
+    invariant found.sum(gap => gap.need - gap.crews)
+      == range_list(0, 3 * day).sum(each => missing_at(roster, each))
 
     for at, shift in shifts {
       invariant lists_gaps(found, roster, 3 * day + at)
+      invariant found.sum(gap => gap.need - gap.crews)
+        == range_list(0, 3 * day + at).sum(each => missing_at(roster, each))
 
       if gap_on(roster, shift, day) is some(gap) { found.push(gap) }
     }

@@ -112,6 +112,11 @@ fn choose_crews(roster: Roster, names: [Text]) -> List<Crew> {
 }
 
 spec fn keys_as_first_named(names: [Text]) -> [Text] {
+  claim every name in names { result.has(crew_key(name)) }
+  claim every key in result {
+    any name in names { crew_key(name) == key }
+  }
+
   last = names.last() else return []
   earlier = keys_as_first_named(names[..names.size - 1])
   if earlier.has(crew_key(last)) { earlier } else { earlier + [crew_key(last)] }
@@ -228,8 +233,44 @@ fn check_limits(file: cli.FileOrDash) -> u8 {
 }
 
 fn choose_kept(roster: Roster, names: [Text]) -> Kept {
+  // Just the crews that are named are kept, and it's refused exactly when a name isn't in the
+  // roster.
+  claim succeeds == every name in names {
+    any crew in roster.crews { crew_key(crew.name) == crew_key(name) }
+  }
+
+  claim if succeeds {
+    every name in names {
+      any crew in roster.crews {
+        crew_key(crew.name) == crew_key(name) and result.has(crew.name)
+      }
+    }
+  }
+
+  claim if succeeds {
+    every own in result {
+      any name in names { crew_key(own) == crew_key(name) }
+    }
+  }
+
   if names.is_empty() { return Set() }
-  Set.of(choose_crews(roster, names).map(crew => crew.name))
+
+  chosen = choose_crews(roster, names)
+  spec keys = chosen.map(crew => crew_key(crew.name))
+  prove every name in names { keys.has(crew_key(name)) }
+  prove every name in names {
+    any crew in chosen { crew_key(crew.name) == crew_key(name) }
+  }
+
+  prove every at in 0..chosen.size {
+    any name in names { keys[at] == crew_key(name) }
+  }
+
+  prove every crew in chosen {
+    any name in names { crew_key(crew.name) == crew_key(name) }
+  }
+
+  Set.of(chosen.map(crew => crew.name))
 }
 
 fn explain(refusal: Refusal, days: Int) -> Text {
@@ -245,6 +286,21 @@ fn explain(refusal: Refusal, days: Int) -> Text {
 }
 
 fn print_staggered(file: cli.FileOrDash, options: StaggerOptions) -> u8 {
+  // What's printed reads back as the best roster, and the exit code says if that's ever short.
+  claim if succeeds {
+    last read_source returned given
+      and last choose_kept returned held
+      and last stagger.best returned chosen
+      and last roster_file.with_offsets returned text
+      and io.printed() == text.bytes
+      and roster_file.parse(text) == chosen.roster
+      and stagger.is_best(roster_file.parse(given), held, chosen.roster)
+      and result == if gaps.is_always_covered(chosen.roster) { 0 } else { 1 }
+  }
+
+  // A refusal prints nothing.
+  claim if fails { Console.print never called }
+
   source = read_source(file)
   roster = roster_file.parse(source) catch e { fail bad_file(file, e.message) }
   kept = choose_kept(roster, options.kept)
@@ -253,6 +309,7 @@ fn print_staggered(file: cli.FileOrDash, options: StaggerOptions) -> u8 {
   }
 
   Console.print(roster_file.with_offsets(source, roster, best.roster).trim_suffix("\n"))
+  proof gaps.no_shortfall_is_full_cover(best.roster)
   if best.shortfall == 0 { return exit_ok }
   io.report(exit_no, "rota: the least shortfall is {best.shortfall}")
 }

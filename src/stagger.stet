@@ -1,7 +1,10 @@
 // Moves a roster's crews to the offsets that cover its needs best.
-import ./gaps { shifts }
+import ./cycle { duty_at }
+import ./gaps { crews_at, missing_at, need_at, shifts, shortfall }
 import ./roster { Crew, Roster }
-import ./search { Puzzle }
+import ./search { Puzzle, cost_at, wins_tie }
+
+part proofs/stagger
 
 pub const max_cycle_days = 100
 pub const max_choices = 10_000_000_000
@@ -13,9 +16,73 @@ pub type Kept = Set<Text>
 
 pub data Staggered { roster: Roster, shortfall: Int }
 
+// Whether `other` differs from `roster` only in the offsets of crews that aren't kept.
+pub spec fn is_allowed(roster: Roster, kept: Kept, other: Roster) -> Bool {
+  other.cycle == roster.cycle
+    and other.start == roster.start
+    and identical(other.needs, roster.needs)
+    and changes_only_offsets(roster.crews, kept, other.crews)
+}
+
+pub spec fn changes_only_offsets(crews: [Crew], kept: Kept, others: [Crew]) -> Bool {
+  others.size == crews.size and every at, crew in crews {
+    others[at].name == crew.name and (others[at].offset == crew.offset or not kept.has(crew.name))
+  }
+}
+
+// The remainders of the crews that may move, in the file's order. They're exact for a cycle of up
+// to 256 days.
+pub spec fn remainders(crews: [Crew], kept: Kept, size: Int) -> [u8] {
+  crews.filter(crew => not kept.has(crew.name)).map(crew => remainder(crew, size))
+}
+
+pub spec fn remainder(crew: Crew, size: Int) -> u8 {
+  if 1 <= size <= 256 { u8(crew.offset.floor_mod(size)) } else { 0 }
+}
+
+// Whether `chosen` has less shortfall than `rival`, or as much and wins the tie.
+pub spec fn is_no_worse(roster: Roster, kept: Kept, chosen: Roster, rival: Roster) -> Bool {
+  size = roster.cycle.days.size
+  shortfall(chosen) < shortfall(rival)
+    or (shortfall(chosen) == shortfall(rival)
+      and wins_tie(
+        remainders(roster.crews, kept, size),
+        remainders(chosen.crews, kept, size),
+        remainders(rival.crews, kept, size),
+      ))
+}
+
+pub spec fn is_best(roster: Roster, kept: Kept, chosen: Roster) -> Bool {
+  is_allowed(roster, kept, chosen) and every rival: Roster {
+    if is_allowed(roster, kept, rival) { is_no_worse(roster, kept, chosen, rival) }
+  }
+}
+
+// Whether a crew has its old offset, or else a new remainder.
+pub spec fn is_left_or_moved(crew: Crew, after: Crew, size: Int) -> Bool {
+  after.offset == crew.offset
+    or (0 <= after.offset < size and after.offset != crew.offset.floor_mod(size))
+}
+
 // Returns the roster with the best offsets. A crew that isn't moved has the very offset that it
 // had.
 pub fn best(roster: Roster, kept: Kept) -> Staggered {
+  claim if succeeds {
+    is_best(roster, kept, result.roster) and result.shortfall == shortfall(result.roster)
+  }
+
+  claim if succeeds {
+    every at, crew in roster.crews {
+      is_left_or_moved(crew, result.roster.crews[at], roster.cycle.days.size)
+    }
+  }
+
+  claim succeeds
+    == (not roster.needs.is_empty()
+      and roster.cycle.days.size <= 100
+      and roster.cycle.days.size.power(roster.crews.count(crew => not kept.has(crew.name)))
+        <= 10_000_000_000)
+
   size = roster.cycle.days.size
   if roster.needs.is_empty() { fail Refusal.no_needs }
   if size > max_cycle_days { fail Refusal.long_cycle }
@@ -25,20 +92,42 @@ pub fn best(roster: Roster, kept: Kept) -> Staggered {
     fail Refusal.too_many_choices(movable)
   }
 
-  answer = puzzle_for(roster, kept).solve()
-  crews = following(answer.plan, roster, kept)
-  Staggered { roster: Roster { ..roster, crews }, shortfall: answer.shortfall }
+  puzzle = puzzle_for(roster, kept)
+  answer = puzzle.solve()
+  moved = Roster { ..roster, crews: following(answer.plan, roster, kept) }
+  proof puzzle_has_shortfall(puzzle, roster, kept, moved)
+  prove every rival: Roster {
+    if is_allowed(roster, kept, rival) { is_no_worse(roster, kept, moved, rival) }
+  } by {
+    puzzle_has_shortfall(puzzle, roster, kept, rival)
+    prove puzzle.is_no_worse(answer.plan, remainders(rival.crews, kept, size))
+  }
+
+  Staggered { roster: moved, shortfall: answer.shortfall }
 }
 
 // The slots are the cycle's shifts, by day and then E, L, N. The kept crews are already counted in
 // the costs, so the puzzle is only about the others.
 fn puzzle_for(roster: Roster, kept: Kept) -> Puzzle {
+  proved require roster.cycle.days.size <= max_cycle_days
+  claim stands_for(result, roster, kept)
+
   size = roster.cycle.days.size
   homes = roster.crews
     .filter(crew => not kept.has(crew.name))
     .map(crew => u8(crew.offset.floor_mod(size)))
   staying = Roster { ..roster, crews: roster.crews.filter(crew => kept.has(crew.name)) }
   present = List.filled_by(3 * size, slot => staying.crews_on(shifts[slot % 3], slot / 3))
+  prove every slot in 0..3 * size {
+    present[slot] == working(roster, only_kept(roster.crews, kept), slot)
+  } by {
+    count_same(
+      staying.crews,
+      crew => duty_at(staying.cycle, crew.offset + slot / 3) == shifts[slot % 3],
+      crew => works_slot(roster, crew.offset, slot),
+    )
+  }
+
   works = List.filled_by(size, offset => {
     List.filled_by(3 * size, slot => roster.cycle.duty_on(offset + slot / 3) == shifts[slot % 3])
   })
@@ -52,9 +141,13 @@ fn puzzle_for(roster: Roster, kept: Kept) -> Puzzle {
 
 // Returns how many are missing if `crews` work a slot, over all of its dates in the span.
 fn slot_cost(roster: Roster, slot: Size, crews: Size) -> u16 {
+  claim result == slot_shortfall(roster, slot, crews)
+
   size = roster.cycle.days.size
   var missing = 0
   for turn in 0..gaps.span(roster) / size {
+    invariant missing == range_list(0, turn).sum(each => missing_in_turn(roster, slot, crews, each))
+
     missing += max(gaps.need_on(roster, shifts[slot % 3], slot / 3 + turn * size) - crews, 0)
   }
 
@@ -63,8 +156,25 @@ fn slot_cost(roster: Roster, slot: Size, crews: Size) -> u16 {
 
 // Gives the crews that aren't kept the plan's offsets, in order.
 fn following(plan: [u8], roster: Roster, kept: Kept) -> List<Crew> {
+  proved require roster.cycle.days.size <= max_cycle_days
+  proved require plan.size == remainders(roster.crews, kept, roster.cycle.days.size).size
+  proved require every offset in plan { offset < roster.cycle.days.size }
+  claim changes_only_offsets(roster.crews, kept, result)
+  claim remainders(result, kept, roster.cycle.days.size) == plan
+  claim every at, crew in roster.crews {
+    is_left_or_moved(crew, result[at], roster.cycle.days.size)
+  }
+
   var crews = List<Crew>(), placed = 0
-  for crew in roster.crews {
+  for at, crew in roster.crews {
+    invariant changes_only_offsets(roster.crews[..at], kept, crews)
+    invariant placed == roster.crews[..at].count(each => not kept.has(each.name))
+      and placed <= plan.size
+    invariant remainders(crews, kept, roster.cycle.days.size) == plan[..placed]
+    invariant every done in 0..at {
+      is_left_or_moved(roster.crews[done], crews[done], roster.cycle.days.size)
+    }
+
     var offset = crew.offset
     if not kept.has(crew.name) {
       if plan[placed] != offset.floor_mod(roster.cycle.days.size) { offset = plan[placed] }

@@ -41,3 +41,25 @@ proof fn span_decides(roster: Roster, found: [Gap]) {
     }
   }
 }
+
+// There's no shortfall exactly when no day, past or future, is short.
+pub proof fn no_shortfall_is_full_cover(roster: Roster) {
+  claim shortfall(roster) >= 0
+  claim (shortfall(roster) == 0) == is_always_covered(roster)
+
+  places = range_list(0, 3 * span(roster))
+  if places.first_where(at => missing_at(roster, at) > 0) is some(at) {
+    prove is_short(roster, shifts[at.floor_mod(3)], at.floor_div(3))
+    prove not is_covered_on(AnyDay { number: at.floor_div(3) }, roster)
+    prove shortfall(roster) > 0
+  } else {
+    prove every day in 0..span(roster) {
+      every shift: Duty { not is_short(roster, shift, day) }
+    } by {
+      prove if shift != :rest { missing_at(roster, places[place(day, shift)]) == 0 }
+    }
+
+    span_decides(roster, [])
+    prove shortfall(roster) == 0
+  }
+}
