@@ -256,18 +256,8 @@ fn choose_kept(roster: Roster, names: [Text]) -> Kept {
   if names.is_empty() { return Set() }
 
   chosen = choose_crews(roster, names)
-  spec keys = chosen.map(crew => crew_key(crew.name))
-  prove every name in names { keys.has(crew_key(name)) }
   prove every name in names {
     any crew in chosen { crew_key(crew.name) == crew_key(name) }
-  }
-
-  prove every at in 0..chosen.size {
-    any name in names { keys[at] == crew_key(name) }
-  }
-
-  prove every crew in chosen {
-    any name in names { crew_key(crew.name) == crew_key(name) }
   }
 
   Set.of(chosen.map(crew => crew.name))

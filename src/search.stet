@@ -69,13 +69,7 @@ pub fn Puzzle.solve(self) -> Answer {
   var best = @unmoved()
 
   // With a one-day cycle there may be any number of crews, which is too many to recurse over.
-  if @homes.is_empty() or @works.size == 1 {
-    prove every rival: List<u8> {
-      if @is_plan(rival) { rival == @homes }
-    }
-
-    return best
-  }
+  if @homes.is_empty() or @works.size == 1 { return best }
 
   var plan = List<u8>()
   @explore(edit plan, @costs, edit best)
@@ -114,12 +108,8 @@ fn Puzzle.explore(self, edit plan: List<u8>, costs: Costs, edit best: Answer) {
     invariant plan == old plan and @is_answer(best) and @is_no_worse(best.plan, (old best).plan)
     invariant @beats_branches(best.plan, plan, offset)
 
-    if @is_out_of_order(plan, u8(offset)) {
-      proof skipping_is_safe(self, best.plan, plan, u8(offset))
-      continue
-    }
+    if @is_out_of_order(plan, u8(offset)) { continue }
 
-    spec earlier = best.plan
     proof placing_shifts_costs(self, plan, u8(offset))
     plan.push(u8(offset))
     if plan.size < @homes.size {
@@ -131,7 +121,6 @@ fn Puzzle.explore(self, edit plan: List<u8>, costs: Costs, edit best: Answer) {
     }
 
     _ = plan.pop()
-    proof branch_is_done(self, earlier, best.plan, plan, u8(offset))
   }
 }
 
@@ -170,12 +159,7 @@ fn Puzzle.count_moves(self, plan: [u8]) -> Int {
   claim result == moves(@homes, plan)
 
   var count = 0
-  for at, home in @homes {
-    invariant count
-      == range_list(0, at).sum(each => if plan.get(each) == @homes.get(each) { 0 } else { 1 })
-
-    count += Int(plan[at] != home)
-  }
+  for at, home in @homes { count += Int(plan[at] != home) }
 
   count
 }
@@ -205,8 +189,6 @@ simd fn total_with_crew(without: [u16], with_one: [u16], works: [Bool]) -> Int {
 
   var total = 0
   for slot in 0..works.size {
-    invariant total == range_list(0, slot).sum(each => picked(without, with_one, works, each))
-
     total += if works[slot] { with_one[slot] } else { without[slot] }
   }
 

@@ -4,11 +4,6 @@ part of gaps
 pub proof fn crews_come_round(roster: Roster, shift: Duty, day: Int, turns: Int) {
   claim crews_at(roster, shift, day + turns * roster.cycle.days.size)
     == crews_at(roster, shift, day)
-
-  later = day + turns * roster.cycle.days.size
-  prove every crew in roster.crews {
-    duty_at(roster.cycle, crew.offset + later) == duty_at(roster.cycle, crew.offset + day)
-  }
 }
 
 // Every day is like one in the span.
@@ -32,6 +27,7 @@ proof fn span_decides(roster: Roster, found: [Gap]) {
   claim found.is_empty() == is_always_covered(roster)
 
   if found.first() is some(gap) {
+    // A gap's own day isn't covered.
     prove not is_covered_on(AnyDay { number: gap.day }, roster)
   } else {
     prove every day: AnyDay { is_covered_on(day, roster) } by {
@@ -50,7 +46,6 @@ pub proof fn no_shortfall_is_full_cover(roster: Roster) {
   places = range_list(0, 3 * span(roster))
   if places.first_where(at => missing_at(roster, at) > 0) is some(at) {
     prove is_short(roster, shifts[at.floor_mod(3)], at.floor_div(3))
-    prove not is_covered_on(AnyDay { number: at.floor_div(3) }, roster)
     prove shortfall(roster) > 0
   } else {
     prove every day in 0..span(roster) {
@@ -60,6 +55,5 @@ pub proof fn no_shortfall_is_full_cover(roster: Roster) {
     }
 
     span_decides(roster, [])
-    prove shortfall(roster) == 0
   }
 }

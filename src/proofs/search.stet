@@ -61,57 +61,6 @@ proof fn last_row_is_shortfall(puzzle: Puzzle, start: [u8], offset: u8, costs: C
     picked(costs[0], costs[1], puzzle.works[offset], slot)
       == cost_at(costs, Int(puzzle.works[offset][slot]), slot)
   }
-
-  sum_same(
-    range_list(0, puzzle.costs[0].size),
-    slot => cost_at(puzzle.costs, puzzle.working(start + [offset], slot), slot),
-    slot => picked(costs[0], costs[1], puzzle.works[offset], slot),
-  )
-}
-
-proof fn ranking_is_transitive(puzzle: Puzzle, a: [u8], b: [u8], c: [u8]) {
-  require puzzle.is_no_worse(a, b), puzzle.is_no_worse(b, c)
-  claim puzzle.is_no_worse(a, c)
-}
-
-// A branch that's skipped has no ordered plan.
-proof fn skipping_is_safe(puzzle: Puzzle, best: [u8], start: [u8], offset: u8) {
-  require start.size < puzzle.homes.size, puzzle.beats_branches(best, start, offset)
-  require any at in 0..start.size {
-    should_trade(start[at], puzzle.homes[at], offset, puzzle.homes[start.size])
-  }
-
-  claim puzzle.beats_branches(best, start, offset + 1)
-
-  prove every rival: List<u8> {
-    if puzzle.is_in_branches(rival, start, offset + 1) {
-      puzzle.is_in_branches(rival, start, offset)
-    }
-  }
-}
-
-proof fn branch_is_done(puzzle: Puzzle, earlier: [u8], best: [u8], start: [u8], offset: u8) {
-  require puzzle.beats_branches(earlier, start, offset), puzzle.is_no_worse(best, earlier)
-  require if start.size + 1 < puzzle.homes.size {
-    puzzle.beats_branches(best, start + [offset], puzzle.works.size)
-  } else {
-    puzzle.is_no_worse(best, start + [offset])
-  }
-
-  claim puzzle.beats_branches(best, start, offset + 1)
-
-  prove every rival: List<u8> {
-    if puzzle.is_in_branches(rival, start, offset + 1) { puzzle.is_no_worse(best, rival) }
-  } by {
-    if rival[start.size] < offset {
-      prove puzzle.is_in_branches(rival, start, offset)
-      ranking_is_transitive(puzzle, best, earlier, rival)
-    } else if start.size + 1 < puzzle.homes.size {
-      prove puzzle.is_in_branches(rival, start + [offset], puzzle.works.size)
-    } else {
-      prove rival == start + [offset]
-    }
-  }
 }
 
 spec fn traded(plan: [u8], at: Int, later: Int) -> [u8] {
@@ -147,12 +96,6 @@ proof fn replacing_changes_sums(homes: [u8], plan: [u8], at: Int, offset: u8) {
     each => if plan.get(each) == homes.get(each) { 0 } else { 1 },
     each => if changed.get(each) == homes.get(each) { 0 } else { 1 },
   )
-  sum_differs_at(
-    range_list(0, plan.size),
-    at,
-    each => weight(plan, each),
-    each => weight(changed, each),
-  )
 }
 
 proof fn trading_helps(puzzle: Puzzle, plan: [u8], at: Int, later: Int) {
@@ -166,16 +109,9 @@ proof fn trading_helps(puzzle: Puzzle, plan: [u8], at: Int, later: Int) {
   replacing_changes_sums(puzzle.homes, plan, at, plan[later])
   replacing_changes_sums(puzzle.homes, plan.with_item_at(at, plan[later]), later, plan[at])
   prove disorder(better) == disorder(plan) - (later - at) * (Int(plan[at]) - plan[later])
-  less_past(better, plan, at)
   prove every slot in 0..puzzle.costs[0].size {
     puzzle.working(better, slot) == puzzle.working(plan, slot)
   }
-
-  sum_same(
-    range_list(0, puzzle.costs[0].size),
-    slot => cost_at(puzzle.costs, puzzle.working(better, slot), slot),
-    slot => cost_at(puzzle.costs, puzzle.working(plan, slot), slot),
-  )
 }
 
 // Any plan can be traded into an ordered one that's no worse.
@@ -194,8 +130,5 @@ proof fn ordered_plans_are_enough(puzzle: Puzzle, best: [u8], rival: [u8]) {
   } by {
     trading_helps(puzzle, rival, at, later)
     ordered_plans_are_enough(puzzle, best, traded(rival, at, later))
-    ranking_is_transitive(puzzle, best, traded(rival, at, later), rival)
   }
-
-  prove if puzzle.is_ordered(rival) { puzzle.is_in_branches(rival, [], puzzle.works.size) }
 }

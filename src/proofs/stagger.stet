@@ -130,12 +130,6 @@ proof fn slot_has_shortfall(roster: Roster, other: Roster, kept: Kept, slot: Int
   } by {
     gaps.crews_come_round(other, shifts[slot.floor_mod(3)], slot.floor_div(3), turn)
   }
-
-  sum_same(
-    range_list(0, turns(roster)),
-    turn => missing_in_turn(roster, slot, crews, turn),
-    turn => missing_at(other, slot + turn * (3 * size)),
-  )
 }
 
 // The puzzle gives any allowed offsets their true shortfall.
@@ -148,7 +142,6 @@ proof fn puzzle_has_shortfall(puzzle: Puzzle, roster: Roster, kept: Kept, other:
   plan = remainders(other.crews, kept, size)
   kept_crews_are_the_same(roster.crews, kept, other.crews, size)
   prove gaps.span(other) == gaps.span(roster)
-  prove 3 * gaps.span(other) == turns(roster) * (3 * size)
   prove every slot in 0..3 * size {
     cost_at(puzzle.costs, puzzle.working(plan, slot), slot)
       == range_list(0, turns(roster)).sum(turn => missing_at(other, slot + turn * (3 * size)))
