@@ -56,6 +56,18 @@ expect_text out '7 days of work from day 3652423 to day 4 of the next cycle'
 "$PROGRAM" cover roster | tail -n 1 > out
 expect_text out 'Fri 9999-12-31'
 
+# The longest span has a gap on nearly every day. With needs by weekday, one a day shorter is too long.
+{ cat roster; echo 'need N 1'; } > needy
+expect_exit 1 "$PROGRAM" check needy
+tail -n 2 out > last
+expect_text last 'Short cover: Fri 9999-12-31 has 0 on N and needs 1.'
+expect_text last 'cover for 3,652,425 days'
+
+sed 's/ 8R / 7R /; s/^need.*/need N 1 Sun/' needy > weekly
+expect_exit 2 "$PROGRAM" check weekly
+expect_text err 'cover for 25,566,968 days'
+[ ! -s out ]
+
 sed "s/^pattern.*/pattern $turned/" roster > before
 "$PROGRAM" rewrite before > after
 expect_text after 'crew A 3652422'
@@ -68,6 +80,34 @@ expect_text out 'Fri 9999-12-31  R'
 names=$(seq 20000 -1 1 | sed 's/^/--crew=c/')
 timeout 60 "$PROGRAM" calendar crowd $names $names > named
 tac crowd | "$PROGRAM" calendar - | cmp - named
+
+# Staggers crews that all start at offset 0. It takes a pattern, a need and the offsets to expect.
+expect_staggered() {
+  { echo "pattern $1"; echo 'start 2027-01-04'; echo "need $2"; } > bunched
+  cp bunched spread
+  for offset in $3; do
+    echo "crew C$offset 0" >> bunched
+    echo "crew C$offset $offset" >> spread
+  done
+  expect_exit 0 timeout 60 "$PROGRAM" stagger bunched
+  cmp out spread
+}
+
+# The last two have exactly 10,000,000,000 choices, and the last is the largest search there is.
+expect_staggered '7E 7L 7N 21R' 'N 1' '0 7 14 21 28 35'
+expect_staggered '17E 67R' 'E 1' '0 16 33 50 67'
+expect_staggered 'E 9R' 'E 1' '0 1 2 3 4 5 6 7 8 9'
+expect_staggered '20E 80R' 'E 1 Mon-Fri' '0 20 40 60 80'
+
+# There's no limit on the crews that are kept, or on those of a one-day cycle.
+{ cat crowd; echo 'crew Free 0'; echo 'need E 999'; } > needy
+expect_exit 0 timeout 60 "$PROGRAM" stagger needy $(seq 20000 | sed 's/^/--keep=c/')
+cmp out needy
+
+{ echo 'pattern E'; echo 'start 2027-01-04'; echo 'need L 2'; seq 200000 | sed 's/.*/crew C& &/'; } > daily
+expect_exit 1 timeout 60 "$PROGRAM" stagger daily
+expect_text err 'the least shortfall is 2'
+cmp out daily
 
 # A short pattern for 2,621,436 days, whose standard pattern has hardly any groups.
 nested=N
