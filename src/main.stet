@@ -1,7 +1,7 @@
 // The command line. Only this module reads files and prints.
 import cli
 import io
-import system
+import system { Stdout }
 import time { Date }
 import ./calendar { Period }
 import ./compact
@@ -53,6 +53,7 @@ type BadInput { message: Text }
 const exit_ok: u8 = 0
 const exit_no: u8 = 1
 const exit_trouble: u8 = 2
+const exit_output_lost: u8 = 101
 
 fn read_pattern(text: Str, label: Str = "pattern") -> Cycle {
   pattern.parse(text) catch e {
@@ -285,7 +286,15 @@ fn print_staggered(file: cli.FileOrDash, options: StaggerOptions) -> u8 {
       and io.printed() == text.bytes
       and roster_file.parse(text) == chosen.roster
       and stagger.is_best(roster_file.parse(given), held, chosen.roster)
-      and result == if gaps.is_always_covered(chosen.roster) { 0 } else { 1 }
+      and last Stdout.flush returned flushed
+      and result
+        == if flushed is :failed(_) {
+          101
+        } else if gaps.is_always_covered(chosen.roster) {
+          0
+        } else {
+          1
+        }
   }
 
   // A refusal prints nothing.
@@ -299,6 +308,10 @@ fn print_staggered(file: cli.FileOrDash, options: StaggerOptions) -> u8 {
   }
 
   Console.print(roster_file.with_offsets(source, roster, best.roster).trim_suffix("\n"))
+
+  // The runtime only reports lost output in place of a 0, and a 1 also promises a whole roster.
+  if Stdout.flush() is :failed(_) { return exit_output_lost }
+
   proof gaps.no_shortfall_is_full_cover(best.roster)
   if best.shortfall == 0 { return exit_ok }
   io.report(exit_no, "rota: the least shortfall is {best.shortfall}")
