@@ -1,6 +1,6 @@
 # rota
 
-Expands, checks and compares the repeating shift patterns of train crews. Build it with
+Expands, checks, compares and staggers the repeating shift patterns of train crews. Build it with
 `stet release -o out/rota`, and put out/ on your PATH.
 
 ## Patterns
@@ -33,6 +33,7 @@ for `-`. Its lines may be in any order, and `#` begins a comment.
 | `pattern 2E 2L 2N 4R` | The rotation. |
 | `start 2027-01-04` | The date on which a crew with offset 0 works day 1. |
 | `crew Bravo 8` | A one-word name and an offset. Bravo is 8 days ahead, so it works day 9 on the start date. A negative offset puts a crew behind. |
+| `need E 2 Mon-Fri` | The fewest crews, from 0 to 999, that E, L or N needs. Any further words are days or ranges, such as `Sun` or `Sat-Mon`, and with none it's every day. A weekday can't be given twice for one shift, and needs 0 if it isn't given. |
 | `shift N 22:00-06:00` | A shift starts on its own day, and ends on the next if its end isn't after its start. An end may be 24:00. |
 | `min-rest 11h` | The least rest allowed between shifts, as `11h`, `11h30m` or `690m`. Any other form, such as `11.30h` or `11H`, is refused. |
 | `max-run 6` | The most working days allowed in a row. Any R ends a run, even if a night shift spills into it, so `6N R` passes. |
@@ -83,8 +84,64 @@ as it was. It doesn't change the file, so save its output under a new name.
     crew Alpha 7
     crew Bravo 15
 
-The exit code is 1 if `check` finds a problem or `same` finds different rotations, and 2 if the
-input can't be used. It's 101 if the output can't be written, as on a full disk.
+## Gaps and staggering
+
+If a roster has any `need` line, `check` also lists its gaps: each date and shift with fewer crews
+than it needs. [examples/yard.rota](examples/yard.rota) needs a crew on every shift.
+
+    $ rota check examples/yard.rota
+    Short cover: Wed 2027-01-06 has 0 on E and needs 1.
+    Short cover: Fri 2027-01-08 has 0 on L and needs 1.
+    Short cover: Sun 2027-01-10 has 0 on N and needs 1.
+    3 problems in 8 days (rests of at least 660 minutes, runs of at most 6 days, cover for 8 days).
+
+It examines a span from the start date, after which everything repeats. That's one cycle as written,
+or if a need differs by weekday, the fewest days that make both whole cycles and whole weeks. A span
+that would pass 9999-12-31 is refused.
+
+`stagger` prints the roster with the best offsets, and all its other text as written. It needs a
+`need` line, but no times or limits. Save its output under a new name.
+
+    $ rota stagger examples/yard.rota > staggered.rota
+    $ diff examples/yard.rota staggered.rota
+    5c5
+    < crew Alpha 0
+    ---
+    > crew Alpha 7
+    $ rota check staggered.rota
+    0 problems in 8 days (rests of at least 660 minutes, runs of at most 6 days, cover for 8 days).
+
+The best offsets have the least shortfall, which is the number of crews missing, summed over the
+span's gaps. Ties go to the fewest crews moved, and then to the smallest offset for the first crew,
+the second and so on, each taken from 0 to one less than the cycle's length. `--keep NAME` forbids
+moving a crew, and may be repeated.
+
+    $ rota stagger examples/yard.rota --keep Alpha | grep '^crew'
+    crew Alpha 0
+    crew Bravo 2
+    crew Cedar 4
+    crew Delta 6
+
+If no offsets close every gap, it still prints the best roster, says `the least shortfall is 14` or
+the like on standard error, and exits with 1. That's so for the depot with a crew needed on every
+shift: its five crews work only 30 lates and 30 nights in 37 days.
+
+**A moved crew's changeover from its old calendar isn't checked.** Its last old shift and its first
+new one may be too close, or make too long a run, even though `check` passes both rosters.
+
+`stagger` never guesses, so it refuses:
+- a cycle of over 100 days;
+- over 10,000,000,000 choices, which is the cycle's length to the power of the number of crews that
+  may move. That allows five crews on up to 100 days, six on 46, seven on 26 or eight on 17. Use
+  `--keep` for the rest.
+
+Six crews on 42 days take under a second, five on 84 about two, and five on 100 about four.
+
+## Exit codes
+
+The exit code is 1 if `check` finds a problem, `stagger` leaves a gap or `same` finds different
+rotations, and 2 if the input can't be used. It's 101 if the output can't be written, as on a full
+disk, though a 1 from `check` or `same` stays 1.
 
 ## What's proved
 
@@ -101,9 +158,9 @@ These hold for every input, whenever the program gives an answer. They're number
    shift that it uses.
 3. **Runs.** Each long run that's found is real and has its full length. Those that start in one
    cycle are found once each, in order, and work is called endless exactly when there's no rest day.
-   `check` makes as many lines as it found short rests and long runs. It exits with 0 if the limits
-   that it read are kept on every day, past or future, and with 1 if they aren't. What the lines say
-   is only tested.
+   `check` makes a line for each short rest and long run that it found. It exits with 0 if the limits
+   and needs that it read are kept on every day, past or future, and with 1 if they aren't. What the
+   lines say is only tested.
 4. **Rewriting.** The standard cycle and its adjusted offsets give each crew the same duty on every
    day, and each offset is from 0 to one less than that cycle's length. Putting them in the file is
    checked on every run, as below. That the file's other text is kept is only tested.
@@ -124,15 +181,32 @@ These hold for every input, whenever the program gives an answer. They're number
    each and in the order first named, with the roster's own names and offsets. With no names, all
    are chosen. The choice is refused exactly when a name isn't in the roster. Collecting the names
    from the command line, which one is reported, and printing the columns are only tested.
+9. **Saved standard patterns.** Nothing is proved of later versions. That saved patterns don't
+   change is tested with fixed examples and a plain model.
+10. **Gaps.** The span has the length given above. The gaps that are found are just those in it, once
+    each and in order, with the right numbers of crews on duty and needed on that date's weekday.
+    There are none exactly when no date, past or future, is short. Reading the `need` lines, and
+    printing each gap with its date, are only tested.
+11. **Best offsets.** No offsets that leave the kept crews alone have less shortfall than those that
+    `stagger` chooses, or as little and win the tie. The shortfall that it works out is the sum over
+    the gaps of those offsets. Once the roster is written, it exits with 0 if no date is ever short,
+    and otherwise with 1. A roster is too large to stagger exactly when it's over one of the two
+    limits, and a refusal prints no roster. The messages, including the shortfall's, are only tested.
+12. **Staggering.** The chosen roster has the same cycle, start, needs and names, and a kept crew has
+    the very offset that it had. Any other has its old offset or a new remainder. The kept crews are
+    just those named, and an unknown name is refused. Putting the offsets in the file is checked on
+    every run, as below. That the file's other text is kept, including how an unmoved offset is
+    spelled, and passing on the names from the command line, are only tested.
 
 **Checked on every run,** before anything is printed: a compact pattern reads back, by the proved
-parser, as the days that it was made from, and the very text that `rewrite` prints reads back as the
-proved cycle, start date, names and offsets. If either didn't, the program would stop with a panic.
+parser, as the days that it was made from, and the very text that `rewrite` or `stagger` prints
+reads back as the proved cycle, start date, needs, names and offsets. If either didn't, the program
+would stop with a panic.
 
 **Only tested:** the rest of reading a roster, when two names are the same, passing each command its
 arguments and passing on its exit code, the wording and layout of all that's printed, speed, and
-that the rest of the program finishes without crashing. `rewrite` reads its text back with the same
-roster reader, so it wouldn't notice a line that was misread both times. On generated input, the
-tests compare what `same`, `standard` and `check` print with plain models. They compare `calendar`
-and `cover` with each other and with a separate calendar, on dates from the year 0 to 9999. That
-saved standard patterns don't change (rule 9) is tested with fixed examples and a plain model.
+that the rest of the program finishes without crashing. `rewrite` and `stagger` read their text back
+with the same roster reader, so they wouldn't notice a line that was misread both times. On generated
+input, the tests compare what `same`, `standard` and `check` print, and the offsets that `stagger`
+chooses, with plain models. They compare `calendar` and `cover` with each other and with a separate
+calendar, on dates from the year 0 to 9999.
