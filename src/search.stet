@@ -110,6 +110,7 @@ fn Puzzle.explore(self, edit plan: List<u8>, costs: Costs, edit best: Answer) {
 
     if @is_out_of_order(plan, u8(offset)) { continue }
 
+    // The new crew adds one to just the slots that it works.
     proof placing_shifts_costs(self, plan, u8(offset))
     plan.push(u8(offset))
     if plan.size < @homes.size {

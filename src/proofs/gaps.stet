@@ -46,7 +46,6 @@ pub proof fn no_shortfall_is_full_cover(roster: Roster) {
   places = range_list(0, 3 * span(roster))
   if places.first_where(at => missing_at(roster, at) > 0) is some(at) {
     prove is_short(roster, shifts[at.floor_mod(3)], at.floor_div(3))
-    prove shortfall(roster) > 0
   } else {
     prove every day in 0..span(roster) {
       every shift: Duty { not is_short(roster, shift, day) }
