@@ -1,4 +1,3 @@
-import arrays
 import ./cycle { Duty }
 import ./plain_cover { Asked, Depot }
 import ./roster_file
@@ -39,7 +38,7 @@ test "many crews on a short cycle get the model's offsets too" (
 ) {
   set_time_limit(120s)
 
-  asked = arrays.map(needs, need => Asked.daily(need))
+  asked = [Asked.daily(needs[0]), Asked.daily(needs[1]), Asked.daily(needs[2])]
   Depot { days: duties, start: 0, offsets: offsets.map(offset => Int(offset)), asked }.expect_best(
     []
   )
