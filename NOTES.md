@@ -1,7 +1,14 @@
 # Notes
 
 ## Open questions
-None.
+- What should `--crew 2` or `--keep 2` mean if a crew is *named* `2`? Names such as `2`, `101` and
+  `1-3` have always been allowed. Reading them only as places would show or keep the wrong crew
+  without a word, against rules 8, 11 and 12, and reading them only as names would do that to
+  whoever meant a place. For now, a value that's both a crew's name and a place or a range:
+  - is refused if the two readings pick different crews. Another leading zero, as in `02`, makes it
+    just a place, and the message gives the named crew's place;
+  - still picks the crew of that name if the roster has no such places, as with `101` among five
+    crews. Refusing it would leave that crew with an answer by place but none by name (rule 13).
 
 ## Rules that must always hold
 1. A pattern expands to exactly the days that I wrote, or I'm told where it's wrong.
@@ -22,6 +29,7 @@ None.
 11. No other offsets that leave my kept crews alone have less shortfall than those that `stagger`
     prints.
 12. Staggering changes only offsets, and never a kept crew's.
+13. Picking crews by place gives the same answer as picking those same crews by name.
 
 ## Other rules
 - An offset puts a crew ahead: with offset 7, it works day 8 of the cycle on the start date. An
@@ -61,4 +69,4 @@ None.
   that names no days.
 - `stagger` prints no dates, so unlike `check` it accepts a span that passes 9999-12-31.
 - `stagger` refuses a cycle of over 100 days as written, even if it repeats a shorter one or every
-  crew is kept. Naming a crew twice with `--keep` keeps it once.
+  crew is kept. Picking a crew twice with `--keep`, by name or by place, keeps it once.
