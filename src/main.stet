@@ -8,6 +8,7 @@ import ./compact
 import ./cycle { Cycle }
 import ./gaps { Gap }
 import ./pattern
+import ./picks { BadPick }
 import ./report
 import ./roster { Crew, Roster, crew_key }
 import ./roster_file
@@ -15,6 +16,7 @@ import ./rotation
 import ./stagger { Kept, Refusal }
 
 // Expands, checks and compares crew rotations, such as "(2E 2L 2N 4R)x3 5E 2R".
+// --crew and --keep take a crew's name, its place in the roster such as 3, or a range such as 2-4.
 type Command =
   | expand(pattern: Text)  // print each day of a pattern's cycle
   | same(first: Text, second: Text)  // say whether two patterns are the same rotation
@@ -30,7 +32,7 @@ type DayCount = Int where it >= 1
 data CalendarOptions {
   from: Date?,        // the first date, if not the roster's start
   days: DayCount?,    // how many days, if not one cycle
-  crews: List<Text>,  // show only the crews named
+  crews: List<Text>,  // show only these crews: a name, a place such as 3 or a range such as 2-4
 }
 
 data CoverOptions {
@@ -39,13 +41,13 @@ data CoverOptions {
 }
 
 data StaggerOptions {
-  kept: List<Text>,  // don't move the crews named
+  kept: List<Text>,  // don't move these crews: a name, a place such as 3 or a range such as 2-4
 }
 
 Command is cli.Cli
-CalendarOptions is cli.Cli { from as "--from DATE", crews as "--crew NAME" }
+CalendarOptions is cli.Cli { from as "--from DATE", crews as "--crew CREWS" }
 CoverOptions is cli.Cli { from as "--from DATE" }
-StaggerOptions is cli.Cli { kept as "--keep NAME" }
+StaggerOptions is cli.Cli { kept as "--keep CREWS" }
 
 // Input that can't be used, with the message for the user.
 type BadInput { message: Text }
@@ -78,49 +80,37 @@ fn read_roster(file: cli.FileOrDash) -> Roster {
   roster_file.parse(source) catch e { fail bad_file(file, e.message) }
 }
 
-// Returns the crews that are named, in the order first named, or all of them if none is.
-fn choose_crews(roster: Roster, names: [Text]) -> List<Crew> {
-  // It's refused exactly when a name isn't in the roster.
-  claim succeeds == every name in names {
-    any crew in roster.crews { crew_key(crew.name) == crew_key(name) }
-  }
+fn pick_crews(roster: Roster, values: [Text]) -> List<Crew> {
+  picks.choose(roster.crews, values) catch e { fail BadInput { message: explain_pick(e) } }
+}
 
-  // Each crew has its own name and offset, and those that are named are there once each.
+fn explain_pick(bad: BadPick) -> Text {
+  match bad {
+    :unknown_name(value) => "the roster has no crew named {value}"
+    :unknown_places(value) => "the roster has no crews at {value}"
+    :ambiguous(value, named) => {
+      advice = "add a leading zero to the place or range that you mean"
+      "{value} is also the name of the crew at place {named}, so {advice}"
+    }
+  }
+}
+
+// Returns the crews that are picked, in the order first picked, or all of them if none is.
+fn choose_crews(roster: Roster, values: [Text]) -> List<Crew> {
+  claim succeeds == picks.are_valid(roster.crews, values)
+
+  // Each crew has its own name and offset, and those that are picked are there once each.
   claim if succeeds {
     every crew in result { roster.crews.has(crew) }
   }
 
-  claim if succeeds and not names.is_empty() {
-    result.map(crew => crew_key(crew.name)) == keys_as_first_named(names)
+  claim if succeeds and not values.is_empty() {
+    result == picks.as_first_picked(roster.crews, values)
   }
 
-  claim if names.is_empty() { succeeds and result == roster.crews }
+  claim if values.is_empty() { succeeds and result == roster.crews }
 
-  if names.is_empty() { return roster.crews }
-
-  listed = Map.of(roster.crews, crew => (crew_key(crew.name), crew))
-  var chosen = List<Crew>(), seen = Set<Text>()
-  for at, name in names {
-    invariant chosen.map(crew => crew_key(crew.name)) == keys_as_first_named(names[..at])
-    invariant seen.keys() == keys_as_first_named(names[..at])
-
-    key = crew_key(name)
-    crew = listed.get(key) else fail BadInput { message: "the roster has no crew named {name}" }
-    if seen.add(key) { chosen.push(crew) }
-  }
-
-  chosen
-}
-
-spec fn keys_as_first_named(names: [Text]) -> [Text] {
-  claim every name in names { result.has(crew_key(name)) }
-  claim every key in result {
-    any name in names { crew_key(name) == key }
-  }
-
-  last = names.last() else return []
-  earlier = keys_as_first_named(names[..names.size - 1])
-  if earlier.has(crew_key(last)) { earlier } else { earlier + [crew_key(last)] }
+  if values.is_empty() { roster.crews } else { pick_crews(roster, values) }
 }
 
 fn choose_period(roster: Roster, from: Date?, days: DayCount?) -> Period {
@@ -233,35 +223,22 @@ fn check_limits(file: cli.FileOrDash) -> u8 {
   if count == 0 { exit_ok } else { exit_no }
 }
 
-fn choose_kept(roster: Roster, names: [Text]) -> Kept {
-  // Just the crews that are named are kept, and it's refused exactly when a name isn't in the
-  // roster.
-  claim succeeds == every name in names {
-    any crew in roster.crews { crew_key(crew.name) == crew_key(name) }
-  }
-
+fn choose_kept(roster: Roster, values: [Text]) -> Kept {
+  // Just the crews that are picked are kept, and it's refused exactly when a value picks none.
+  claim succeeds == picks.are_valid(roster.crews, values)
   claim if succeeds {
-    every name in names {
-      any crew in roster.crews {
-        crew_key(crew.name) == crew_key(name) and result.has(crew.name)
-      }
-    }
+    every crew in picks.as_first_picked(roster.crews, values) { result.has(crew.name) }
   }
 
   claim if succeeds {
     every own in result {
-      any name in names { crew_key(own) == crew_key(name) }
+      any crew in picks.as_first_picked(roster.crews, values) { crew.name == own }
     }
   }
 
-  if names.is_empty() { return Set() }
+  if values.is_empty() { return Set() }
 
-  chosen = choose_crews(roster, names)
-  prove every name in names {
-    any crew in chosen { crew_key(crew.name) == crew_key(name) }
-  }
-
-  Set.of(chosen.map(crew => crew.name))
+  Set.of(pick_crews(roster, values).map(crew => crew.name))
 }
 
 fn explain(refusal: Refusal, days: Int) -> Text {

@@ -183,6 +183,90 @@ test "a calendar has every named crew once, with its own duties, or nothing is p
   })
 }
 
+const unsorted_crews = """
+  # Four crews.
+  pattern E L N R
+  crew Delta 3
+  start 2027-01-04
+  # crew Old 0
+  crew Alpha 0
+
+  crew Cedar 2
+  crew Bravo 1
+  """
+
+test "calendar picks crews by place, range and name, counting only crew lines" with scenarios {
+  expected = """
+    Date            Alpha  Cedar  Bravo
+    Mon 2027-01-04  E      N      L
+    Tue 2027-01-05  L      R      N
+    """
+  mixed = "--crew 04 --crew alpha --crew 1-2 --crew 4-4"
+  with_tool(() => {
+    expect run_command("calendar - --days 2 --crew 2-4", input: unsorted_crews) == printed(expected)
+    expect run_command("calendar - --days 1 {mixed}", input: unsorted_crews)
+      == printed("Date            Bravo  Alpha  Delta\nMon 2027-01-04  L      E      R")
+  })
+}
+
+test "the first wrong place, range or name is reported as it was typed" with scenarios {
+  (command, option) = each(("calendar", "--crew"), ("stagger", "--keep"))
+  (values, missing) = each(
+    ("1 2-9 Nobody", "crews at 2-9"),
+    ("3-02 0", "crews at 3-02"),
+    ("0", "crews at 0"),
+    ("4 5", "crews at 5"),
+    ("18446744073709551617", "crews at 18446744073709551617"),
+    ("Alpha-Cedar 5", "crew named Alpha-Cedar"),
+    ("2-", "crew named 2-"),
+    ("+2", "crew named +2"),
+  )
+
+  options = values.words().map(value => "{option} {value}").join(" ")
+  roster = each(unsorted_crews, four_crews([0, 1, -3, 3]))
+  with_tool(() => {
+    expect run_command("{command} - {options}", input: roster)
+      == refused("the roster has no {missing}")
+  })
+}
+
+const numbered_crews = """
+  pattern E L N R
+  start 2027-01-04
+  crew 2 0
+  crew 101 1
+  crew 3 2
+  crew 3-4 3
+  need E 1
+  """
+
+test "a crew's name that's also the place of other crews is refused" with scenarios {
+  command = each("calendar - --crew", "stagger - --keep")
+  advice = "so add a leading zero to the place or range that you mean"
+  with_tool(() => {
+    expect run_command("{command} 2", input: numbered_crews)
+      == refused("2 is also the name of the crew at place 1, {advice}")
+    expect run_command("{command} 3-4", input: numbered_crews)
+      == refused("3-4 is also the name of the crew at place 4, {advice}")
+  })
+}
+
+test "numbered crews can be picked by any value that has just one meaning" with scenarios {
+  (value, shown) = each(("1", "2"), ("02", "101"), ("101", "101"), ("3", "3"), ("03-4", "3  3-4"))
+  with_tool(() => {
+    expect run_command("calendar - --crew {value}", input: numbered_crews).stdout
+      .starts_with("Date            {shown}\n")
+  })
+}
+
+test "help gives the ways to pick crews" with scenarios {
+  command = each("--help", "calendar --help", "stagger --help")
+  with_tool(() => {
+    help = run_command(command).stdout
+    expect ["name", "place", "range such as 2-4"].all(form => help.contains(form))
+  })
+}
+
 test "the last --from and the last --days count" with scenarios {
   command = each("calendar", "cover")
   with_tool(() => {
@@ -701,6 +785,17 @@ test "stagger leaves alone every crew that --keep names" with scenarios {
       == left_short(four_crews([0, 1, -3, 3]), 3)
     expect run_command("stagger - --keep Nobody --keep Alpha --keep Else", input: roster)
       == refused("the roster has no crew named Nobody")
+  })
+}
+
+test "stagger keeps crews by place, and they don't count toward its limit" with scenarios {
+  var eleven = "pattern 7E 77R\nstart 2027-01-04\n"
+  for at, name in "ABCDEFGHIJK".char_list() { eleven.add("crew {name} {7 * at}\n") }
+  with_tool(() => {
+    expect run_command("stagger - --keep 1", input: four_crews([0, 1, -3, 3]) + "\n")
+      == printed(four_crews([0, 2, 4, 6]))
+    expect run_command("stagger - --keep 1-8 --keep i", input: "{eleven}crew L 3\nneed E 1\n")
+      == printed("{eleven}crew L 77\nneed E 1")
   })
 }
 

@@ -17,7 +17,7 @@ pub spec fn spells_number(text: [u8], number: Int) -> Bool {
 }
 
 // Returns none unless the text gives places that a roster of `crews` has, running forward.
-pub fn parse(text: Str, crews: Size) -> Places? {
+pub fn parse(text: Str, crews: Int) -> Places? {
   claim if result is some(found) {
     spells(text.bytes, found.first, found.last) and 1 <= found.first <= found.last <= crews
   }
