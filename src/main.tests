@@ -799,6 +799,36 @@ test "stagger keeps crews by place, and they don't count toward its limit" with 
   })
 }
 
+// A range of crews, whose ends may be drawn in either order.
+type DrawnRange { ends: [CrewNumber; 2], is_padded: Bool, is_named: Bool }
+
+test "picking by place gives the same answer as picking by name" (
+  ranges: List<DrawnRange>,
+  offsets: [i8; 5],
+) with scenarios {
+  (command, option) = each(("calendar", "--crew"), ("stagger", "--keep"))
+  var roster = "pattern E L N 2R\nstart 2027-01-04\nneed E 1\n", mixed = "", by_name = ""
+  for at, offset in offsets {
+    roster.add("crew {spellings[at][0]} {offset}\n# crew Old 0\n")
+  }
+
+  for range in ranges {
+    first = min(range.ends[0], range.ends[1]) + 1
+    last = max(range.ends[0], range.ends[1]) + 1
+    names = spellings[first - 1..last].map(ways => " {option} {ways[1]}").join("")
+    from = first.zero_pad(if range.is_padded { 3 } else { 1 })
+    value = if first == last { from } else { "{from}-{last}" }
+    mixed.add(if range.is_named { names } else { " {option} {value}" })
+    by_name.add(names)
+  }
+
+  with_tool(() => {
+    ran = run_command("{command} -{mixed}", input: roster)
+    expect not ran.stdout.is_empty()
+    expect ran == run_command("{command} -{by_name}", input: roster)
+  })
+}
+
 fn left_short(roster: Str, shortfall: Int) -> CommandResult {
   CommandResult {
     ..printed(roster, exit_code: 1),

@@ -2,6 +2,8 @@
 import ./places { Places }
 import ./roster { Crew, crew_key }
 
+part proofs/picks
+
 // Each holds the value as it was typed. `named` is the place of the crew that has it as its name.
 pub type BadPick =
   | unknown_name(value: Text)
@@ -48,6 +50,7 @@ pub spec fn all_meant(crews: [Crew], values: [Text]) -> [Int] {
 pub spec fn without_repeats(indexes: [Int]) -> [Int] {
   claim every index in indexes { result.has(index) }
   claim every index in result { indexes.has(index) }
+  claim result.all_distinct(index => index)
 
   last = indexes.last() else return []
   earlier = without_repeats(indexes[..indexes.size - 1])

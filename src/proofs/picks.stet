@@ -1,0 +1,78 @@
+// What someone who picks crews relies on. `choose` is proved to return `as_first_picked`.
+part of picks
+
+// This only rules out a name so long that its key wouldn't fit in memory.
+pub spec fn have_keys(crews: [Crew], values: [Text]) -> Bool {
+  every crew in crews { crew_key(crew.name) returns _ }
+    and every value in values { crew_key(value) returns _ }
+}
+
+pub spec fn have_distinct_names(crews: [Crew]) -> Bool {
+  crews.all_distinct(crew => crew_key(crew.name))
+}
+
+// This holds even for a name that looks like a place.
+pub proof fn no_named_crew_is_left_out(crews: [Crew], values: [Text], value: Text, index: Size) {
+  require have_keys(crews, values), have_distinct_names(crews)
+  require are_valid(crews, values), values.has(value)
+  require index < crews.size, crew_key(crews[index].name) == crew_key(value)
+  claim as_first_picked(crews, values).has(crews[index])
+
+  prove index_of_key(crews, crew_key(value)) == index
+
+  meant_is_picked(crews, values, value, index)
+}
+
+// This holds even for a place that looks like a name.
+pub proof fn no_place_is_left_out(crews: [Crew], values: [Text], value: Text, range: Places) {
+  require have_keys(crews, values), are_valid(crews, values), values.has(value)
+  require places.spells(value.bytes, range.first, range.last)
+  require 1 <= range.first <= range.last <= crews.size
+  claim every index in range.first - 1..range.last {
+    as_first_picked(crews, values).has(crews[index])
+  } by {
+    prove places.parse(value, crews.size) == range
+    prove read_as_places(value, crews.size)[index - range.first + 1] == index
+    prove not meaning(crews, value).is_empty()
+    prove meaning(crews, value) == read_as_places(value, crews.size)
+    meant_is_picked(crews, values, value, index)
+  }
+}
+
+proof fn meant_is_picked(crews: [Crew], values: [Text], value: Text, index: Int) {
+  require have_keys(crews, values), values.has(value), meaning(crews, value).has(index)
+  claim as_first_picked(crews, values).has(crews[index])
+
+  prove all_meant(crews, values).has(index)
+
+  indexes = without_repeats(all_meant(crews, values))
+  prove indexes.find(index) is some(at) and as_first_picked(crews, values)[at] == crews[index]
+}
+
+pub proof fn no_crew_is_picked_twice(crews: [Crew], values: [Text]) {
+  require have_distinct_names(crews)
+  claim have_distinct_names(as_first_picked(crews, values))
+}
+
+// Writing out each place and range as its crews' names changes nothing, unless one of those names
+// is itself a place or a range in the roster.
+pub proof fn names_give_the_same_crews(crews: [Crew], values: [Text], names: [Text]) {
+  require have_keys(crews, names), have_distinct_names(crews)
+  require names == all_meant(crews, values).map(index => crews[index].name)
+  require every name in names { places.parse(name, crews.size) is none }
+  claim are_valid(crews, names), as_first_picked(crews, names) == as_first_picked(crews, values)
+
+  indexes = all_meant(crews, values)
+  prove every at, name in names { meaning(crews, name) == [indexes[at]] }
+  one_crew_each(crews, names, indexes)
+}
+
+proof fn one_crew_each(crews: [Crew], names: [Text], indexes: [Int]) {
+  require have_keys(crews, names), names.size == indexes.size
+  require every at, name in names { meaning(crews, name) == [indexes[at]] }
+  claim all_meant(crews, names) == indexes
+
+  if names.size > 0 {
+    one_crew_each(crews, names[..names.size - 1], indexes[..names.size - 1])
+  }
+}
