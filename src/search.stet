@@ -106,6 +106,8 @@ fn Puzzle.explore(self, edit plan: List<u8>, costs: Costs, edit best: Answer) {
 
   for offset, works in @works {
     invariant plan == old plan and @is_answer(best) and @is_no_worse(best.plan, (old best).plan)
+
+    // No plan that goes on with an earlier offset is better than the best so far.
     invariant @beats_branches(best.plan, plan, offset)
 
     if @is_out_of_order(plan, u8(offset)) { continue }

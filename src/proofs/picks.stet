@@ -18,8 +18,6 @@ pub proof fn no_named_crew_is_left_out(crews: [Crew], values: [Text], value: Tex
   require index < crews.size, crew_key(crews[index].name) == crew_key(value)
   claim as_first_picked(crews, values).has(crews[index])
 
-  prove index_of_key(crews, crew_key(value)) == index
-
   meant_is_picked(crews, values, value, index)
 }
 
@@ -31,10 +29,7 @@ pub proof fn no_place_is_left_out(crews: [Crew], values: [Text], value: Text, ra
   claim every index in range.first - 1..range.last {
     as_first_picked(crews, values).has(crews[index])
   } by {
-    prove places.parse(value, crews.size) == range
     prove read_as_places(value, crews.size)[index - range.first + 1] == index
-    prove not meaning(crews, value).is_empty()
-    prove meaning(crews, value) == read_as_places(value, crews.size)
     meant_is_picked(crews, values, value, index)
   }
 }
@@ -63,6 +58,8 @@ pub proof fn names_give_the_same_crews(crews: [Crew], values: [Text], names: [Te
   claim are_valid(crews, names), as_first_picked(crews, names) == as_first_picked(crews, values)
 
   indexes = all_meant(crews, values)
+
+  // Each name picks just the crew that it was taken from.
   prove every at, name in names { meaning(crews, name) == [indexes[at]] }
   one_crew_each(crews, names, indexes)
 }
