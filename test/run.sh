@@ -81,6 +81,10 @@ names=$(seq 20000 -1 1 | sed 's/^/--crew=c/')
 timeout 60 "$PROGRAM" calendar crowd $names $names > named
 tac crowd | "$PROGRAM" calendar - | cmp - named
 
+# The same crews by 20,000 ranges, each of which adds one crew to those before it.
+ranges=$(seq 20000 -1 1 | sed 's/.*/--crew=&-20000/')
+timeout 60 "$PROGRAM" calendar crowd $ranges | cmp - named
+
 # Staggers crews that all start at offset 0. It takes a pattern, a need and the offsets to expect.
 expect_staggered() {
   { echo "pattern $1"; echo 'start 2027-01-04'; echo "need $2"; } > bunched
@@ -102,6 +106,8 @@ expect_staggered '20E 80R' 'E 1 Mon-Fri' '0 20 40 60 80'
 # There's no limit on the crews that are kept, or on those of a one-day cycle.
 { cat crowd; echo 'crew Free 0'; echo 'need E 999'; } > needy
 expect_exit 0 timeout 60 "$PROGRAM" stagger needy $(seq 20000 | sed 's/^/--keep=c/')
+cmp out needy
+expect_exit 0 timeout 60 "$PROGRAM" stagger needy --keep 1-20000
 cmp out needy
 
 { echo 'pattern E'; echo 'start 2027-01-04'; echo 'need L 2'; seq 200000 | sed 's/.*/crew C& &/'; } > daily
