@@ -59,9 +59,26 @@ from the start date, unless you give `--from` or `--days`. If either is repeated
     Tue 2027-01-05      2     0      1     2
     Wed 2027-01-06      2     1      0     2
 
-`calendar --crew Cedar --crew Alpha` shows just the crews that you name, once each, in the order
-first named and as the roster spells them. If any name isn't in the roster, the first such name is
-reported and no calendar is printed.
+`calendar --crew` shows just the crews that you pick, once each, in the order first picked and headed
+by their names as the roster spells them. Repeat the option to mix any of these:
+
+| Value | Picks |
+|-|-|
+| `3` or `03` | A place: the crew on the file's third `crew` line. |
+| `2-4` | A range: the second, third and fourth crews, in that order. |
+| `Cedar` | The crew of that name. Anything else, such as `2-`, `+2` or `Alpha-Cedar`, is a name too. |
+
+    $ rota calendar examples/depot.rota --days 2 --crew 3-5 --crew alpha
+    Date            Cedar  Delta  Echo  Alpha
+    Mon 2027-01-04  R      N      E     E
+    Tue 2027-01-05  R      N      E     E
+
+Place 0, a place past the last crew, a range that has either as an end or runs backwards, and an
+unknown name are all refused. The first wrong value is reported, and no calendar is printed.
+
+**If your crews have numbers for names,** such as `101` or `2`, those names still work, unless the
+same value is also the place or range of different crews. So if the crew named `2` is the first of
+five, `2` is refused: write `1` for that crew, or `02` for the second.
 
 `check` finds short rests and long runs. Every crew works the whole cycle, so each meets them all.
 
@@ -113,8 +130,9 @@ that would pass 9999-12-31 is refused.
 
 The best offsets have the least shortfall, which is the number of crews missing, summed over the
 span's gaps. Ties go to the fewest crews moved, and then to the smallest offset for the first crew,
-the second and so on, each taken from 0 to one less than the cycle's length. `--keep NAME` forbids
-moving a crew, and may be repeated.
+the second and so on, each taken from 0 to one less than the cycle's length. `--keep` forbids
+moving a crew, and may be repeated. It takes a name, a place or a range, as `--crew` does, so
+`--keep 1-7` keeps the first seven.
 
     $ rota stagger examples/yard.rota --keep Alpha | grep '^crew'
     crew Alpha 0
@@ -177,10 +195,12 @@ These hold for every input, whenever the program gives an answer. They're number
    exactly when it has none of the three forms in [src/rest_notation.stet](src/rest_notation.stet),
    or comes to more than 2^63 - 1 minutes. Finding it in the file, passing it on to the check, and
    the message of a refusal are only tested.
-8. **Named crews.** The crews that are chosen for a calendar are just those that were named, once
-   each and in the order first named, with the roster's own names and offsets. With no names, all
-   are chosen. The choice is refused exactly when a name isn't in the roster. Collecting the names
-   from the command line, which one is reported, and printing the columns are only tested.
+8. **Picked crews.** The crews that are chosen for a calendar are just those that were picked, once
+   each and in the order first picked, with the roster's own names and offsets. With no `--crew`,
+   all are chosen. A place or a range is read as just the numbers that it spells. The choice is
+   refused exactly when a value is neither a name nor places in the roster, or is both and the two
+   differ. Collecting the values from the command line, which one is reported and in what words,
+   and printing the columns are only tested.
 9. **Saved standard patterns.** Nothing is proved of later versions. That saved patterns don't
    change is tested with fixed examples and a plain model.
 10. **Gaps.** The span has the length given above. The gaps that are found are just those in it, once
@@ -194,9 +214,14 @@ These hold for every input, whenever the program gives an answer. They're number
     limits, and a refusal prints no roster. The messages, including the shortfall's, are only tested.
 12. **Staggering.** The chosen roster has the same cycle, start, needs and names, and a kept crew has
     the very offset that it had. Any other has its old offset or a new remainder. The kept crews are
-    just those named, and an unknown name is refused. Putting the offsets in the file is checked on
-    every run, as below. That the file's other text is kept, including how an unmoved offset is
-    spelled, and passing on the names from the command line, are only tested.
+    just those picked, and a value is refused just as for a calendar. Putting the offsets in the file
+    is checked on every run, as below. That the file's other text is kept, including how an unmoved
+    offset is spelled, and passing on the values from the command line, are only tested.
+13. **Places and names.** Writing out each place and range as its crews' names picks the same crews
+    in the same order, unless one of those names is itself a place or a range in the roster. Even
+    then, a value that's accepted never leaves out the crew of that name or a crew at those places.
+    That crews are read in the file's order and have different names, and that the printed answers
+    are the same, are only tested.
 
 **Checked on every run,** before anything is printed: a compact pattern reads back, by the proved
 parser, as the days that it was made from, and the very text that `rewrite` or `stagger` prints
