@@ -10,7 +10,7 @@ import ./gaps { Gap }
 import ./pattern
 import ./picks { BadPick }
 import ./report
-import ./roster { Crew, Roster, crew_key }
+import ./roster { Crew, Roster }
 import ./roster_file
 import ./rotation
 import ./stagger { Kept, Refusal }
