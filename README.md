@@ -164,74 +164,74 @@ disk, though a 1 from `check` or `same` stays 1.
 ## What's proved
 
 These hold for every input, whenever the program gives an answer. They're numbered as the rules in
-[NOTES.md](NOTES.md) are, and each says where its proof stops.
+[NOTES.md](NOTES.md) are. The proofs cover working an answer out. **Reading the command line and the
+roster file, and printing the answer or a refusal's message, are only tested,** except where this
+section says otherwise.
 
 1. **Patterns.** A pattern expands to exactly the days that the grammar in
    [src/notation.stet](src/notation.stet) gives it. It's refused exactly when it breaks that grammar
-   or is longer than 3,652,425 days, and reading it never panics or hangs. The message and the
-   position of a refusal are only tested.
-2. **Rests.** Each short rest that's found is real and has the right minutes. Those that follow the
-   shifts of one cycle are found once each, in order. After any other shift, no later one starts too
-   soon, even past midnight or across the join. A roster is only checked if it has times for every
-   shift that it uses.
-3. **Runs.** Each long run that's found is real and has its full length. Those that start in one
-   cycle are found once each, in order, and work is called endless exactly when there's no rest day.
-   `check` makes a line for each short rest and long run that it found. It exits with 0 if the limits
-   and needs that it read are kept on every day, past or future, and with 1 if they aren't. What the
-   lines say is only tested.
-4. **Rewriting.** The standard cycle and its adjusted offsets give each crew the same duty on every
-   day, and each offset is from 0 to one less than that cycle's length. Putting them in the file is
-   checked on every run, as below. That the file's other text is kept is only tested.
+   or is longer than 3,652,425 days, and reading it never crashes or hangs.
+2. **Rests.** Every short rest in the cycle is found, once, in order and with the right minutes, even
+   past midnight or across the join. No other rest is called short. A roster is only checked if it
+   has times for every shift that it uses.
+3. **Runs.** Every long run in the cycle is found, once, in order and at its full length, and no
+   other run is called long. Work is called endless exactly when there's no rest day. `check` exits
+   with 0 if the limits and needs that it read are kept on every day, past or future, and with 1 if
+   they aren't.
+4. **Rewriting.** The standard cycle and its adjusted offsets give each crew the same duty as before,
+   on every day. Each offset is from 0 to one less than that cycle's length.
 5. **Comparing.** `same` exits with 0 exactly when one pattern gives the other's calendar from some
    starting point, and exactly then the two have the same standard cycle. That cycle is the rotation
    written out once, from its alphabetically first day. The starting day that `same` or `standard`
-   finds is the earliest that fits, and is within the first pattern given. The search for groups
-   goes from left to right, and at each place takes the repeat that saves the most items, such as
-   `2E`. That the written pattern has the right days is checked on every run, as below, and that it
-   shows the groups that were found is only tested.
+   finds is the earliest that fits, and is within the first pattern given. Groups are found from left
+   to right, each saving as many items as it can, where `2E` is one item. That the standard pattern
+   is written with those groups is only tested.
 6. **Counts.** Each day's counts match the crews' own duties, and add up to the number of crews.
-   Turning dates into days is only tested.
-7. **Rest limits.** A limit is read as exactly 60 times its hours plus its minutes. It's refused
-   exactly when it has none of the three forms in [src/rest_notation.stet](src/rest_notation.stet),
-   or comes to more than 2^63 - 1 minutes. Finding it in the file, passing it on to the check, and
-   the message of a refusal are only tested.
-8. **Picked crews.** The crews that are chosen for a calendar are just those that were picked, once
-   each and in the order first picked, with the roster's own names and offsets. With no `--crew`,
-   all are chosen. A place or a range is read as just the numbers that it spells. The choice is
-   refused exactly when a value is neither a name nor places in the roster, or is both and the two
-   differ. Collecting the values from the command line, which one is reported and in what words,
-   and printing the columns are only tested.
+   Working out which day a date is, for `calendar` and `cover`, is only tested.
+7. **Rest limits.** The value of `min-rest` is read as exactly 60 times its hours plus its minutes.
+   It's refused exactly when it isn't in the form `11h`, `11h30m` or `690m`, or comes to more than
+   2^63 - 1 minutes. Finding that value in the file and passing it on to the check are only tested.
+8. **Picked crews.** The crews chosen for a calendar are just those picked, once each and in the
+   order first picked, with the roster's own names and offsets. With no `--crew`, all are chosen.
+   A place or a range is read as just the numbers that it spells. A value is refused exactly when
+   it's neither a crew's name nor places that the roster has, or is both and they mean different
+   crews.
 9. **Saved standard patterns.** Nothing is proved of later versions. That saved patterns don't
-   change is tested with fixed examples and a plain model.
-10. **Gaps.** The span has the length given above. The gaps that are found are just those in it, once
-    each and in order, with the right numbers of crews on duty and needed on that date's weekday.
-    There are none exactly when no date, past or future, is short. Reading the `need` lines, and
-    printing each gap with its date, are only tested.
-11. **Best offsets.** No offsets that leave the kept crews alone have less shortfall than those that
-    `stagger` chooses, or as little and win the tie. The shortfall that it works out is the sum over
-    the gaps of those offsets. Once the roster is written, it exits with 0 if no date is ever short,
-    and otherwise with 1. A roster is too large to stagger exactly when it's over one of the two
-    limits, and a refusal prints no roster. The messages, including the shortfall's, are only tested.
-12. **Staggering.** The chosen roster has the same cycle, start, needs and names, and a kept crew has
-    the very offset that it had. Any other has its old offset or a new remainder. The kept crews are
-    just those picked, and a value is refused just as for a calendar. Putting the offsets in the file
-    is checked on every run, as below. That the file's other text is kept, including how an unmoved
-    offset is spelled, and passing on the values from the command line, are only tested.
-13. **Places and names.** Writing out each place and range as its crews' names picks the same crews
-    in the same order, unless one of those names is itself a place or a range in the roster. Even
-    then, a value that's accepted never leaves out the crew of that name or a crew at those places.
-    That crews are read in the file's order and have different names, and that the printed answers
-    are the same, are only tested.
+   change is only tested.
+10. **Gaps.** The span has the length given above. Every gap in it is found, and no other, once and in
+    order, with the right numbers of crews on duty and needed. There are none exactly when no date,
+    past or future, is short.
+11. **Best offsets.** Of all the offsets that leave the kept crews alone, `stagger` chooses those
+    with the least shortfall, breaks ties as described above, and works out that shortfall correctly.
+    Once the roster is written, it exits with 0 if no date is ever short, and otherwise with 1. A
+    roster is too large to stagger exactly when it's over one of the two limits, and a refusal prints
+    no roster.
+12. **Staggering.** The cycle, start date, needs and names stay as they were. `--keep` reads and
+    refuses values just as `--crew` does, and the kept crews are just those picked. They keep their
+    offsets, and any other crew either keeps its offset or moves to a different day of the cycle.
+13. **Places and names.** Picking crews by place or range gives the same crews, in the same order, as
+    picking them by name. That isn't proved for a name such as `2` that's also a place or a range in
+    the roster, which may be refused. But a value that's accepted never leaves out the crew of that
+    name, or a crew at those places. That the printed answers are then the same is only tested.
 
-**Checked on every run,** before anything is printed: a compact pattern reads back, by the proved
-parser, as the days that it was made from, and the very text that `rewrite` or `stagger` prints
-reads back as the proved cycle, start date, needs, names and offsets. If either didn't, the program
-would stop with a panic.
+**Checked on every run,** before anything is printed. If either check failed, the program would stop
+with a panic.
+- A standard pattern, as it's written, expands to the days that it was made from.
+- The very text that `rewrite` or `stagger` prints reads back with the right cycle, start date,
+  needs, names and offsets. The same reader is used both times, so this wouldn't notice a line that
+  it misreads.
 
-**Only tested:** the rest of reading a roster, when two names are the same, passing each command its
-arguments and passing on its exit code, the wording and layout of all that's printed, speed, and
-that the rest of the program finishes without crashing. `rewrite` and `stagger` read their text back
-with the same roster reader, so they wouldn't notice a line that was misread both times. On generated
-input, the tests compare what `same`, `standard` and `check` print, and the offsets that `stagger`
-chooses, with plain models. They compare `calendar` and `cover` with each other and with a separate
-calendar, on dates from the year 0 to 9999.
+**Only tested:**
+- Reading a roster, apart from its pattern and the value of `min-rest`. That includes the shift
+  times, the needs, the crews' order, when two names are the same, and refusing a name given twice.
+- Passing each command its arguments, and passing on its exit code.
+- What's printed, apart from the two checks above: that every answer that was found gets its line,
+  and the dates, numbers, words and layout of those lines. That goes for messages too, including
+  which mistake is reported, where it is, and `stagger`'s shortfall.
+- That `rewrite` and `stagger` keep the file's other text, including the shift times, the limits and
+  how an offset that `stagger` doesn't move is written.
+- Speed, and that the rest of the program finishes without crashing.
+
+On generated input, the tests compare what `same`, `standard` and `check` print, and the offsets that
+`stagger` chooses, with plain models. They compare `calendar` and `cover` with each other and with a
+separate calendar, on dates from the year 0 to 9999.
