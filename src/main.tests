@@ -799,6 +799,45 @@ test "stagger keeps crews by place, and they don't count toward its limit" with 
   })
 }
 
+const numbered_yard = """
+  pattern 2E 2L 2N 2R
+  start 2027-01-04
+  crew 2 0
+  crew 3 0
+  crew 4 2
+  crew 5 4
+  need E 1
+  need L 1
+  need N 1
+  """
+
+fn refused_for_clash(value: Str) -> CommandResult {
+  reason = "places can't be used because a crew's name clashes with them"
+  refused("the roster has no crew named {value}, and {reason}")
+}
+
+test "--keep 2 keeps the crew named 2, though another is at that place" with scenarios {
+  with_tool(() => {
+    expect run_command("stagger - --keep 2", input: numbered_yard)
+      == printed(numbered_yard.replace("crew 3 0", "crew 3 6"))
+  })
+}
+
+test "stagger refuses places if a crew's name clashes with them" with scenarios {
+  value = each("2-3", "02", "1", "0", "6", "3-2")
+  with_tool(() => {
+    expect run_command("stagger - --keep {value}", input: numbered_yard) == refused_for_clash(value)
+  })
+}
+
+test "a name clashes if it's a range of several crews, even with its own among them"
+    with scenarios {
+  roster = three_crews.replace("Alpha", "1-2")
+  with_tool(() => {
+    expect run_command("calendar - --crew 1-2 --crew 03", input: roster) == refused_for_clash("03")
+  })
+}
+
 // A range of crews, whose ends may be drawn in either order.
 type DrawnRange { ends: [CrewNumber; 2], is_padded: Bool, is_named: Bool }
 
