@@ -11,6 +11,28 @@ pub spec fn have_distinct_names(crews: [Crew]) -> Bool {
   crews.all_distinct(crew => crew_key(crew.name))
 }
 
+pub proof fn a_name_picks_just_its_crew(crews: [Crew], value: Text, index: Size) {
+  require have_keys(crews, [value]), have_distinct_names(crews)
+  require index < crews.size, crew_key(crews[index].name) == crew_key(value)
+  claim are_valid(crews, [value]), as_first_picked(crews, [value]) == [crews[index]]
+}
+
+// If one crew's name spells any places but just its own, then every value that's accepted is a
+// name, and every crew that's picked was named.
+pub proof fn a_clash_leaves_only_names(crews: [Crew], values: [Text], index: Size, range: Places) {
+  require have_keys(crews, values), are_valid(crews, values)
+  require index < crews.size, 1 <= range.first <= range.last <= crews.size
+  require places.spells(crew_key(crews[index].name).bytes, range.first, range.last)
+  require range.first != index + 1 or range.last != index + 1
+  claim every value in values {
+    any crew in crews { crew_key(crew.name) == crew_key(value) }
+  }
+
+  claim every crew in as_first_picked(crews, values) {
+    any value in values { crew_key(crew.name) == crew_key(value) }
+  }
+}
+
 // This holds even for a name that looks like a place.
 pub proof fn no_named_crew_is_left_out(crews: [Crew], values: [Text], value: Text, index: Size) {
   require have_keys(crews, values), have_distinct_names(crews)
@@ -49,12 +71,10 @@ pub proof fn no_crew_is_picked_twice(crews: [Crew], values: [Text]) {
   claim have_distinct_names(as_first_picked(crews, values))
 }
 
-// Writing out each place and range as its crews' names changes nothing, unless one of those names
-// is itself a place or a range in the roster.
+// Writing out each place and range as its crews' names changes nothing.
 pub proof fn names_give_the_same_crews(crews: [Crew], values: [Text], names: [Text]) {
   require have_keys(crews, names), have_distinct_names(crews)
   require names == all_meant(crews, values).map(index => crews[index].name)
-  require every name in names { places.parse(name, crews.size) is none }
   claim are_valid(crews, names), as_first_picked(crews, names) == as_first_picked(crews, values)
 
   indexes = all_meant(crews, values)
