@@ -1,15 +1,5 @@
 # Notes
 
-## Open questions
-- What should `--crew 2` or `--keep 2` mean if a crew is *named* `2`? Names such as `2`, `101` and
-  `1-3` have always been allowed. Reading them only as places would show or keep the wrong crew
-  without a word, against rules 8, 11 and 12, and reading them only as names would do that to
-  whoever meant a place. For now, a value that's both a crew's name and a place or a range:
-  - is refused if the two readings pick different crews. Another leading zero, as in `02`, makes it
-    just a place, and the message gives the named crew's place;
-  - still picks the crew of that name if the roster has no such places, as with `101` among five
-    crews. Refusing it would leave that crew with an answer by place but none by name (rule 13).
-
 ## Rules that must always hold
 1. A pattern expands to exactly the days that I wrote, or I'm told where it's wrong.
 2. Every rest under our limit is reported, and no other. It's counted in minutes from when the shift
@@ -30,6 +20,8 @@
     prints.
 12. Staggering changes only offsets, and never a kept crew's.
 13. Picking crews by place gives the same answer as picking those same crews by name.
+14. A crew's name always picks that crew and no other, and places are never used in a roster where a
+    name clashes with them.
 
 ## Other rules
 - An offset puts a crew ahead: with offset 7, it works day 8 of the cycle on the start date. An

@@ -76,9 +76,11 @@ by their names as the roster spells them. Repeat the option to mix any of these:
 Place 0, a place past the last crew, a range that has either as an end or runs backwards, and an
 unknown name are all refused. The first wrong value is reported, and no calendar is printed.
 
-**If your crews have numbers for names,** such as `101` or `2`, those names still work, unless the
-same value is also the place or range of different crews. So if the crew named `2` is the first of
-five, `2` is refused: write `1` for that crew, or `02` for the second.
+**If your crews have numbers for names, you may not be able to use places.** A roster goes by names
+only if any crew's name is also a place or a range in it that picks anything but just that crew.
+There, every value is a name. So with crews named `2`, `3`, `4` and `5`, `2` picks the crew named 2,
+while `1`, `02` and `2-3` are refused. Places still work for crews named `1`, `2` and `3` in that
+order, or `101`, `102` and `103`.
 
 `check` finds short rests and long runs. Every crew works the whole cycle, so each meets them all.
 
@@ -194,8 +196,7 @@ section says otherwise.
 8. **Picked crews.** The crews chosen for a calendar are just those picked, once each and in the
    order first picked, with the roster's own names and offsets. With no `--crew`, all are chosen.
    A place or a range is read as just the numbers that it spells. A value is refused exactly when
-   it's neither a crew's name nor places that the roster has, or is both and they mean different
-   crews.
+   it isn't a crew's name, and the roster either has no such places or goes by names only.
 9. **Saved standard patterns.** Nothing is proved of later versions. That saved patterns don't
    change is only tested.
 10. **Gaps.** The span has the length given above. Every gap in it is found, and no other, once and in
@@ -210,9 +211,10 @@ section says otherwise.
     refuses values just as `--crew` does, and the kept crews are just those picked. They keep their
     offsets, and any other crew either keeps its offset or moves to a different day of the cycle.
 13. **Places and names.** Picking crews by place or range gives the same crews, in the same order, as
-    picking them by name. That isn't proved for a name such as `2` that's also a place or a range in
-    the roster, which may be refused. But a value that's accepted never leaves out the crew of that
-    name, or a crew at those places. That the printed answers are then the same is only tested.
+    picking them by name. Unless the roster goes by names only, a place or a range leaves out no crew
+    at those places. That the printed answers are then the same is only tested.
+14. **Numbered crews.** A crew's name is always accepted, and picks just that crew. If any name
+    clashes with the places, only names are accepted, and only the crews named are picked.
 
 **Checked on every run,** before anything is printed. If either check failed, the program would stop
 with a panic.

@@ -88,9 +88,9 @@ fn explain_pick(bad: BadPick) -> Text {
   match bad {
     :unknown_name(value) => "the roster has no crew named {value}"
     :unknown_places(value) => "the roster has no crews at {value}"
-    :ambiguous(value, named) => {
-      advice = "add a leading zero to the place or range that you mean"
-      "{value} is also the name of the crew at place {named}, so {advice}"
+    :names_only(value) => {
+      reason = "places can't be used because a crew's name clashes with them"
+      "the roster has no crew named {value}, and {reason}"
     }
   }
 }

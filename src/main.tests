@@ -240,22 +240,38 @@ const numbered_crews = """
   need E 1
   """
 
-test "a crew's name that's also the place of other crews is refused" with scenarios {
-  command = each("calendar - --crew", "stagger - --keep")
-  advice = "so add a leading zero to the place or range that you mean"
+fn refused_for_clash(value: Str) -> CommandResult {
+  reason = "places can't be used because a crew's name clashes with them"
+  refused("the roster has no crew named {value}, and {reason}")
+}
+
+test "where a name clashes with a place, each name picks just its crew" with scenarios {
+  (name, duty) = each(("2", "E"), ("101", "L"), ("3", "N"), ("3-4", "R"))
   with_tool(() => {
-    expect run_command("{command} 2", input: numbered_crews)
-      == refused("2 is also the name of the crew at place 1, {advice}")
-    expect run_command("{command} 3-4", input: numbered_crews)
-      == refused("3-4 is also the name of the crew at place 4, {advice}")
+    expect run_command("calendar - --days 1 --crew {name}", input: numbered_crews)
+      == printed("Date            {name}\nMon 2027-01-04  {duty}")
   })
 }
 
-test "numbered crews can be picked by any value that has just one meaning" with scenarios {
-  (value, shown) = each(("1", "2"), ("02", "101"), ("101", "101"), ("3", "3"), ("03-4", "3  3-4"))
+test "where a name clashes with a place, any other value is an unknown name" with scenarios {
+  command = each("calendar - --crew", "stagger - --keep")
   with_tool(() => {
-    expect run_command("calendar - --crew {value}", input: numbered_crews).stdout
-      .starts_with("Date            {shown}\n")
+    for value in ["1", "02", "03-4"] {
+      expect run_command("{command} {value}", input: numbered_crews) == refused_for_clash(value)
+    }
+
+    for value in ["Nobody", "2-", "+2"] {
+      expect run_command("{command} {value}", input: numbered_crews)
+        == refused("the roster has no crew named {value}")
+    }
+  })
+}
+
+test "places work if each numbered crew is at its own place, or past the last" with scenarios {
+  roster = "pattern E L N R\nstart 2027-01-04\ncrew 1 0\ncrew 2 1\ncrew 101 2\n"
+  with_tool(() => {
+    expect run_command("calendar - --days 1 --crew 101 --crew 1-2", input: roster)
+      == printed("Date            101  1  2\nMon 2027-01-04  N    E  L")
   })
 }
 
@@ -810,11 +826,6 @@ const numbered_yard = """
   need L 1
   need N 1
   """
-
-fn refused_for_clash(value: Str) -> CommandResult {
-  reason = "places can't be used because a crew's name clashes with them"
-  refused("the roster has no crew named {value}, and {reason}")
-}
 
 test "--keep 2 keeps the crew named 2, though another is at that place" with scenarios {
   with_tool(() => {

@@ -4,23 +4,29 @@ import ./roster { Crew, crew_key }
 
 part proofs/picks
 
-// Each holds the value as it was typed. `named` is the place of the crew that has it as its name.
-pub type BadPick =
-  | unknown_name(value: Text)
-  | unknown_places(value: Text)
-  | ambiguous(value: Text, named: Int)
+// Each holds the value as it was typed.
+pub type BadPick = unknown_name(value: Text) | unknown_places(value: Text) | names_only(value: Text)
 
-// The indexes of the crews that a value picks. There are none if it's neither a crew's name nor
-// places in the roster, or if it's both and the two differ.
+// The indexes of the crews that a value picks. There are none if it's refused.
 pub spec fn meaning(crews: [Crew], value: Str) -> [Int] {
   claim every index in result { 0 <= index < crews.size }
 
-  agreed(index_of_key(crews, crew_key(value)), read_as_places(value, crews.size))
+  named = index_of_key(crews, crew_key(value))
+  name_or_places(named, read_as_places(value, crews.size), goes_by_names(crews))
 }
 
-pub spec fn agreed(named: Int?, placed: [Int]) -> [Int] {
-  index = named else return placed
-  if placed.is_empty() or placed == [index] { [index] } else { [] }
+pub spec fn name_or_places(named: Int?, placed: [Int], is_names_only: Bool) -> [Int] {
+  if named is some(index) { [index] } else if is_names_only { [] } else { placed }
+}
+
+pub spec fn goes_by_names(crews: [Crew]) -> Bool {
+  any index in 0..crews.size { name_clashes(crews, index) }
+}
+
+// Whether a crew's name is also a place or a range that picks anything but just that crew.
+pub spec fn name_clashes(crews: [Crew], index: Int) -> Bool {
+  placed = read_as_places(crew_key(crews[index].name), crews.size)
+  not placed.is_empty() and placed != [index]
 }
 
 pub spec fn read_as_places(value: Str, crews: Int) -> [Int] {
@@ -71,13 +77,14 @@ pub fn choose(crews: [Crew], values: [Text]) -> List<Crew> {
   claim if succeeds { result == as_first_picked(crews, values) }
 
   listed = indexes_by_key(crews)
+  is_names_only = has_clashing_name(crews)
   var chosen = List<Int>(), is_chosen = List.filled(crews.size, false)
   for at, value in values {
     invariant are_valid(crews, values[..at])
     invariant chosen == without_repeats(all_meant(crews, values[..at]))
     invariant every each in 0..crews.size { is_chosen[each] == chosen.has(each) }
 
-    picked = resolve(value, listed.get(crew_key(value)), crews.size)
+    picked = resolve(value, listed.get(crew_key(value)), crews.size, is_names_only)
     for index in picked.first - 1..picked.last {
       invariant chosen
         == without_repeats(all_meant(crews, values[..at]) + range_list(picked.first - 1, index))
@@ -93,10 +100,12 @@ pub fn choose(crews: [Crew], values: [Text]) -> List<Crew> {
 
 fn indexes_by_key(crews: [Crew]) -> Map<Text, Int> {
   claim every key: Text { result.get(key) == index_of_key(crews, key) }
+  claim every crew in crews { crew_key(crew.name) returns _ }
 
   var listed = Map<Text, Int>()
   for index, crew in crews {
     invariant every key: Text { listed.get(key) == index_of_key(crews[..index], key) }
+    invariant every done in crews[..index] { crew_key(done.name) returns _ }
 
     listed[crew_key(crew.name)] = index
   }
@@ -104,21 +113,26 @@ fn indexes_by_key(crews: [Crew]) -> Map<Text, Int> {
   listed
 }
 
-// A crew may have a name such as 2 or 1-3. If that's also where other crews are, either guess could
-// show the wrong calendar or move a crew that was meant to be kept.
-fn resolve(value: Str, named: Int?, crews: Size) -> Places {
-  spec meant = agreed(named, read_as_places(value, crews))
+// A crew may have a name such as 2 or 1-3. If that's also where other crews are, then any place or
+// range could be meant as names, and would show the wrong calendar or keep the wrong crew.
+fn has_clashing_name(crews: [Crew]) -> Bool {
+  claim result == goes_by_names(crews)
+
+  for index, crew in crews {
+    spelled = places.parse(crew_key(crew.name), crews.size) else continue
+    if spelled != Places.of_index(index) { return true }
+  }
+
+  false
+}
+
+fn resolve(value: Str, named: Int?, crews: Size, is_names_only: Bool) -> Places {
+  spec meant = name_or_places(named, read_as_places(value, crews), is_names_only)
   claim succeeds == not meant.is_empty()
   claim if succeeds { range_list(result.first - 1, result.last) == meant }
 
-  by_place = places.parse(value, crews)
-  if named is some(index) {
-    place = index + 1
-    by_name = Places { first: place, last: place }
-    if by_place is not none and by_place != by_name { fail BadPick.ambiguous(value, place) }
-    return by_name
-  }
-
+  if named is some(index) { return Places.of_index(index) }
   if not places.is_numeric(value) { fail BadPick.unknown_name(value) }
-  by_place else fail BadPick.unknown_places(value)
+  if is_names_only { fail BadPick.names_only(value) }
+  places.parse(value, crews) else fail BadPick.unknown_places(value)
 }

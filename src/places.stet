@@ -3,6 +3,8 @@
 // Both ends are included.
 pub data Places { first: Int, last: Int }
 
+pub fn Places.of_index(index: Int) -> Places { Places { first: index + 1, last: index + 1 } }
+
 // Whether the text is a number that's both `first` and `last`, or the two with a hyphen between.
 pub spec fn spells(text: [u8], first: Int, last: Int) -> Bool {
   (spells_number(text, first) and last == first) or any at in 0..text.size {

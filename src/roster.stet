@@ -11,7 +11,12 @@ import ./runs { DayLimit }
 pub data Crew { name: Text, offset: Int }
 
 // Two names mean the same crew exactly when their keys are equal.
-pub fn crew_key(name: Str) -> Text { unicode.name_key(name) }
+pub fn crew_key(name: Str) -> Text {
+  // A place or a range is its own key.
+  claim if name.bytes.all(c => c is '0'..='9' | '-') { result == name }
+
+  unicode.name_key(name)
+}
 
 pub data Roster { cycle: Cycle, start: Date, crews: List<Crew>, needs: Needs = Map() }
 

@@ -43,14 +43,15 @@ pub proof fn no_named_crew_is_left_out(crews: [Crew], values: [Text], value: Tex
   meant_is_picked(crews, values, value, index)
 }
 
-// This holds even for a place that looks like a name.
 pub proof fn no_place_is_left_out(crews: [Crew], values: [Text], value: Text, range: Places) {
   require have_keys(crews, values), are_valid(crews, values), values.has(value)
-  require places.spells(value.bytes, range.first, range.last)
+  require not goes_by_names(crews), places.spells(value.bytes, range.first, range.last)
   require 1 <= range.first <= range.last <= crews.size
   claim every index in range.first - 1..range.last {
     as_first_picked(crews, values).has(crews[index])
   } by {
+    prove crew_key(value) == value
+    prove if index_of_key(crews, value) is some(named) { not name_clashes(crews, named) }
     prove read_as_places(value, crews.size)[index - range.first + 1] == index
     meant_is_picked(crews, values, value, index)
   }
