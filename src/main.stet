@@ -308,6 +308,13 @@ fn run(command: Command) -> u8 {
 }
 
 fn main() -> u8 {
+  // Whatever the command, an exit code of 0 or 1 means that all that it printed has been written.
+  claim if result is 0 | 1 { last Stdout.flush returned :done }
+  claim if last Stdout.flush returned :failed(_) { result == 101 }
+  claim after Console.print(_) returned _ { Stdout.flush called }
+  claim after Console.line(_) returned _ { Stdout.flush called }
+  claim never uses Stdout except [Console.print, Console.line, Stdout.flush]
+
   command = cli.read<Command>("rota") catch e { return cli.report(e) }
   run(command) catch e {
     io.report(exit_trouble, "rota: {system.unquoted_line(e.message)}")

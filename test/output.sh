@@ -32,7 +32,41 @@ expect_ending() {
 
 lost="The program couldn't write its standard output."
 
-for command in 'stagger covered' 'stagger short' 'check short' 'same E L'; do
+# Every command with each of its answers, on a full disk and with no standard output at all.
+for command in --help 'expand E' 'same E E' 'same E L' 'standard E' 'calendar short' 'cover short' \
+  'rewrite short' 'check covered' 'check short' 'stagger covered' 'stagger short'; do
   run $command > /dev/full
   expect_ending "$lost" 'exit 101'
+  run $command >&-
+  expect_ending "$lost" 'exit 101'
+done
+
+# A refusal has no output to lose.
+command='check missing'
+run $command > /dev/full
+expect_ending 'rota: missing: no such file or folder' 'exit 2'
+
+# These answers are too long for a pipe to hold.
+seq 50000 | sed 's/^/# /' > comments
+cat comments covered > long_covered
+cat comments short > long_short
+sed 's/^pattern.*/pattern (5E 2R)x1000/' short > long_cycle
+
+for command in 'expand 200000E' 'calendar long_cycle' 'cover long_cycle' 'check long_cycle' \
+  'rewrite long_short' 'stagger long_covered' 'stagger long_short'; do
+  # A file that fills up partway.
+  (ulimit -f 2; run $command > cut_off)
+  expect_ending "$lost" 'exit 101'
+
+  # A reader that stops early.
+  run $command | head -c 1 > /dev/null
+  expect_ending 'exit 141'
+done
+
+# A slow reader waits for longer than the 2 seconds that the runtime allows at exit.
+for command in 'check long_cycle' 'stagger long_covered'; do
+  run $command > whole
+  usual=$(cat ending)
+  run $command | { sleep 3; cat; } | cmp - whole
+  expect_ending "$usual"
 done

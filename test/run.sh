@@ -115,12 +115,6 @@ expect_exit 1 timeout 60 "$PROGRAM" stagger daily
 expect_text err 'the least shortfall is 2'
 cmp out daily
 
-# An exit code of 1 says that the roster was printed, so a full disk mustn't give that.
-if [ -w /dev/full ]; then
-  head -n 4 daily > small
-  expect_exit 101 sh -c '"$0" stagger small > /dev/full' "$PROGRAM"
-fi
-
 # A short pattern for 2,621,436 days, whose standard pattern has hardly any groups.
 nested=N
 for _ in $(seq 19); do nested="R E ($nested)x2 L R"; done
