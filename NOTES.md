@@ -22,6 +22,7 @@
 13. Picking crews by place gives the same answer as picking those same crews by name.
 14. A crew's name always picks that crew and no other, and places are never used in a roster where a
     name clashes with them.
+15. An exit code of 0 or 1 means that the whole answer was written.
 
 ## Other rules
 - An offset puts a crew ahead: with offset 7, it works day 8 of the cycle on the start date. An
@@ -62,3 +63,5 @@
 - `stagger` prints no dates, so unlike `check` it accepts a span that passes 9999-12-31.
 - `stagger` refuses a cycle of over 100 days as written, even if it repeats a shorter one or every
   crew is kept. Picking a crew twice with `--keep`, by name or by place, keeps it once.
+- The answer is what goes to standard output. A message that's lost on standard error, even
+  `stagger`'s shortfall, doesn't change the exit code.

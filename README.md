@@ -160,8 +160,9 @@ Six crews on 42 days take under a second, five on 84 about two, and five on 100 
 ## Exit codes
 
 The exit code is 1 if `check` finds a problem, `stagger` leaves a gap or `same` finds different
-rotations, and 2 if the input can't be used. It's 101 if the output can't be written, as on a full
-disk, though a 1 from `check` or `same` stays 1.
+rotations, and 2 if the input can't be used. If any output is lost, as on a full disk, it's 101
+whatever the answer was, and standard error says `The program couldn't write its standard output.`
+A reader that stops early, such as `head`, ends the program with 141 and no message.
 
 ## What's proved
 
@@ -215,6 +216,10 @@ section says otherwise.
     at those places. That the printed answers are then the same is only tested.
 14. **Numbered crews.** A crew's name is always accepted, and picks just that crew. If any name
     clashes with the places, only names are accepted, and only the crews named are picked.
+15. **Lost output.** A command only exits with 0 or 1 if the system says, after its last line, that
+    all its output was written. If the system says that it wasn't, the exit code is 101, or 141 if
+    the reader stopped. The message, what happens on a real full disk or pipe, and the same rule for
+    `--help` are only tested.
 
 **Checked on every run,** before anything is printed. If either check failed, the program would stop
 with a panic.

@@ -56,6 +56,7 @@ const exit_ok: u8 = 0
 const exit_no: u8 = 1
 const exit_trouble: u8 = 2
 const exit_output_lost: u8 = 101
+const exit_reader_stopped: u8 = 141
 
 fn read_pattern(text: Str, label: Str = "pattern") -> Cycle {
   pattern.parse(text) catch e {
@@ -286,7 +287,7 @@ fn print_staggered(file: cli.FileOrDash, options: StaggerOptions) -> u8 {
 
   Console.print(roster_file.with_offsets(source, roster, best.roster).trim_suffix("\n"))
 
-  // The runtime only reports lost output in place of a 0, and a 1 also promises a whole roster.
+  // A roster that wasn't written gets no shortfall, and main reports the loss.
   if Stdout.flush() is :failed(_) { return exit_output_lost }
 
   proof gaps.no_shortfall_is_full_cover(best.roster)
@@ -307,16 +308,29 @@ fn run(command: Command) -> u8 {
   }
 }
 
+fn run_command_line() -> u8 {
+  command = cli.read<Command>("rota") catch e { return cli.report(e) }
+  run(command) catch e {
+    io.report(exit_trouble, "rota: {system.unquoted_line(e.message)}")
+  }
+}
+
 fn main() -> u8 {
   // Whatever the command, an exit code of 0 or 1 means that all that it printed has been written.
   claim if result is 0 | 1 { last Stdout.flush returned :done }
-  claim if last Stdout.flush returned :failed(_) { result == 101 }
+  claim if last Stdout.flush returned :failed(why) {
+    result == if why is :closed { 141 } else { 101 }
+  }
+
   claim after Console.print(_) returned _ { Stdout.flush called }
   claim after Console.line(_) returned _ { Stdout.flush called }
   claim never uses Stdout except [Console.print, Console.line, Stdout.flush]
 
-  command = cli.read<Command>("rota") catch e { return cli.report(e) }
-  run(command) catch e {
-    io.report(exit_trouble, "rota: {system.unquoted_line(e.message)}")
+  code = run_command_line()
+  match Stdout.flush() {
+    :done => code
+    :failed(:closed) => exit_reader_stopped
+    // These are the runtime's words, but it only says them if main returns 0.
+    :failed(_) => io.report(exit_output_lost, "The program couldn't write its standard output.")
   }
 }

@@ -32,13 +32,23 @@ expect_ending() {
 
 lost="The program couldn't write its standard output."
 
-# Every command with each of its answers, on a full disk and with no standard output at all.
+# Descriptor 3 is a pipe whose reader has already gone.
+mkfifo abandoned
+: < abandoned &
+exec 3> abandoned
+wait
+
+# Every command with each of its answers: on a full disk, with no standard output, and with no reader.
 for command in --help 'expand E' 'same E E' 'same E L' 'standard E' 'calendar short' 'cover short' \
   'rewrite short' 'check covered' 'check short' 'stagger covered' 'stagger short'; do
   run $command > /dev/full
   expect_ending "$lost" 'exit 101'
   run $command >&-
   expect_ending "$lost" 'exit 101'
+  run $command >&3
+  expect_ending 'exit 141'
+  (trap '' PIPE; run $command >&3)
+  expect_ending 'exit 141'
 done
 
 # A refusal has no output to lose.
@@ -46,13 +56,13 @@ command='check missing'
 run $command > /dev/full
 expect_ending 'rota: missing: no such file or folder' 'exit 2'
 
-# These answers are too long for a pipe to hold.
-seq 50000 | sed 's/^/# /' > comments
+# These answers are too long for a pipe to hold, even once the runtime has grown it to 1 MB.
+seq 300000 | sed 's/^/# /' > comments
 cat comments covered > long_covered
 cat comments short > long_short
-sed 's/^pattern.*/pattern (5E 2R)x1000/' short > long_cycle
+sed 's/^pattern.*/pattern (5E 2R)x20000/' short > long_cycle
 
-for command in 'expand 200000E' 'calendar long_cycle' 'cover long_cycle' 'check long_cycle' \
+for command in 'expand 2000000E' 'calendar long_cycle' 'cover long_cycle' 'check long_cycle' \
   'rewrite long_short' 'stagger long_covered' 'stagger long_short'; do
   # A file that fills up partway.
   (ulimit -f 2; run $command > cut_off)
