@@ -312,6 +312,34 @@ test "a no-break space before a name doesn't make it another crew" with scenario
   })
 }
 
+// The need is only met if the two names count as two crews.
+fn check_pair(first: Str, second: Str) -> CommandResult {
+  check_roster("pattern 5E 2R\nstart 2027-01-04\ncrew {first} 0\ncrew {second} 0\nneed E 2 Mon-Fri")
+}
+
+test "a zero-width space after a name doesn't make it another crew" with scenarios {
+  with_tool(() => {
+    expect check_pair("Alpha", "Alpha\u{200b}")
+      == refused("-: line 4, column 1: \"crew Alpha\u{200b}\" is given twice")
+  })
+}
+
+test "--keep finds a name that has a soft hyphen, and it stays as written" with scenarios {
+  roster = four_crews([0, 0, 2, 4]).replace("Alpha", "Al\u{ad}pha")
+  with_tool(() => {
+    expect run_command("stagger - --keep alpha", input: roster)
+      == printed(roster.replace("Bravo 0", "Bravo 6"))
+  })
+}
+
+test "an invisible character doesn't hide a name's clash with a place" with scenarios {
+  roster = numbered_yard.replace("crew ", "crew \u{2060}")
+  with_tool(() => {
+    expect run_command("stagger - --keep 2-3", input: roster) == refused_for_clash("2-3")
+    expect run_command("stagger - --keep 2", input: roster) == printed(roster.replace("3 0", "3 6"))
+  })
+}
+
 const name_edges: List<Text> = ["", "\u{a0}", "\u{3000}", "\u{200b}", "\u{301}"]
 const name_middles: List<Text> = ["e", "E", "é", "E\u{301}", "ß", "SS", "班"]
 
