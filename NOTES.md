@@ -35,8 +35,9 @@
 - The standard pattern may be longer than what was typed, since equal days are merged before groups
   are sought. `(2R 5E 2R 5L R)x4 N` becomes `5E 2R 5L R N 2R (5E 2R 5L 3R)x3`, and such groups
   nested 14 deep turn 169 characters into 131,000.
-- Names that only look alike are different crews, such as a Latin and a Cyrillic A, or names that
-  differ by a zero-width character.
+- A value of `--crew` or `--keep` is only a place or a range if it's typed as one. With an invisible
+  character or a no-break space in it, it's a name.
+- A name may have nothing but characters that are ignored, and all such names are the same crew.
 - A cycle is refused if it's longer than 3,652,425 days, which are the years 0 to 9999.
 - Counts start at 1, and every group needs a repeat. Letters may be in either case, and × works as x.
 - Spaces between items are optional, except between a repeat and a letter: `(E R)x35E` is refused,
@@ -46,9 +47,7 @@
 - A cycle with no rest day is reported as one endless run.
 - A roster's lines end with LF or CR LF. Any other line break, such as a bare CR or a form feed, is
   refused if more text follows it on that line, even in a comment.
-- A setting or a crew that's given twice is refused. Crews' names are compared without regard to
-  case, how an accent is encoded, or no-break spaces around them, both in a roster and by `--crew`.
-  They can't have control characters. Crews may share an offset.
+- A setting that's given twice is refused. Crews may share an offset.
 - `rewrite` gives each crew an offset from 0 to one less than the standard cycle's length. It
   ends the file with a line break if there was none.
 - `same` and `standard` name the earliest day that fits, if several do.

@@ -41,6 +41,13 @@ for `-`. Its lines may be in any order, and `#` begins a comment.
 Only `check` needs the last three, with a `shift` line for each shift that the pattern uses. It goes
 by the clock times as written, and doesn't allow for the clocks changing in spring and autumn.
 
+**Two names are the same crew,** both in a roster and for `--crew` and `--keep`, if they differ only in:
+- case, how an accent is encoded, or no-break spaces around them;
+- the invisible characters U+00AD, U+200B, U+200C, U+200D, U+2060 and U+FEFF, wherever they are.
+
+Accents matter, and a Latin and a Cyrillic A differ. A crew that's given twice is refused, and so is
+a name with a control character. Names are always printed and rewritten as you wrote them.
+
 **Take care with a night shift that starts after midnight.** `shift N 00:30-08:30` means that day's
 early hours, and not the following night. If you meant the following night, `check` will count 24
 hours too much rest after the last N.
@@ -80,7 +87,8 @@ unknown name are all refused. The first wrong value is reported, and no calendar
 only if any crew's name is also a place or a range in it that picks anything but just that crew.
 There, every value is a name. So with crews named `2`, `3`, `4` and `5`, `2` picks the crew named 2,
 while `1`, `02` and `2-3` are refused. Places still work for crews named `1`, `2` and `3` in that
-order, or `101`, `102` and `103`.
+order, or `101`, `102` and `103`. What's ignored in comparing names is ignored here too, so `2` with a
+zero-width space clashes just as `2` does.
 
 `check` finds short rests and long runs. Every crew works the whole cycle, so each meets them all.
 

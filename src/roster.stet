@@ -15,7 +15,20 @@ pub fn crew_key(name: Str) -> Text {
   // A place or a range is its own key.
   claim if name.bytes.all(c => c is '0'..='9' | '-') { result == name }
 
-  unicode.name_key(name)
+  // Invisible characters go first, since one may stand between a letter and its accent.
+  unicode.name_key(without_invisibles(name))
+}
+
+fn without_invisibles(name: Str) -> Text {
+  if name.is_ascii() { return name }
+
+  var visible = ""
+  for c in name.chars {
+    if c is '\u{ad}' | '\u{200b}'..='\u{200d}' | '\u{2060}' | '\u{feff}' { continue }
+    visible.push_char(c)
+  }
+
+  visible
 }
 
 pub data Roster { cycle: Cycle, start: Date, crews: List<Crew>, needs: Needs = Map() }
