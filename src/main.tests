@@ -340,6 +340,22 @@ test "an invisible character doesn't hide a name's clash with a place" with scen
   })
 }
 
+test "a Turkish name in capitals isn't another crew" with scenarios {
+  (name, capitals) = each(("İzmir", "İZMİR"), ("Işık", "IŞIK"))
+  with_tool(() => {
+    expect check_pair(name, capitals)
+      == refused("-: line 4, column 1: \"crew {capitals}\" is given twice")
+  })
+}
+
+test "--crew finds a name by any kind of i, but not by another accent" with scenarios {
+  roster = "pattern E L N R\nstart 2027-01-04\ncrew Ízmir 0\ncrew İzmir 1\n"
+  with_tool(() => {
+    expect run_command("calendar - --days 1 --crew İZMİR --crew izmir", input: roster)
+      == printed("Date            İzmir\nMon 2027-01-04  L")
+  })
+}
+
 const name_edges: List<Text> = ["", "\u{a0}", "\u{3000}", "\u{200b}", "\u{301}"]
 const name_middles: List<Text> = ["e", "E", "é", "E\u{301}", "ß", "SS", "班"]
 
