@@ -23,6 +23,8 @@
 14. A crew's name always picks that crew and no other, and places are never used in a roster where a
     name clashes with them.
 15. An exit code of 0 or 1 means that the whole answer was written.
+16. Names that differ only by case, the kind of i, or the six invisible characters in README.md never
+    count as two crews.
 
 ## Other rules
 - An offset puts a crew ahead: with offset 7, it works day 8 of the cycle on the start date. An
@@ -37,6 +39,8 @@
   nested 14 deep turn 169 characters into 131,000.
 - A value of `--crew` or `--keep` is only a place or a range if it's typed as one. With an invisible
   character or a no-break space in it, it's a name.
+- A dot straight above any kind of i is ignored, even if it's repeated or the i has an accent below.
+  One that's above another accent, or on another letter, counts.
 - A name may have nothing but characters that are ignored, and all such names are the same crew.
 - A cycle is refused if it's longer than 3,652,425 days, which are the years 0 to 9999.
 - Counts start at 1, and every group needs a repeat. Letters may be in either case, and × works as x.

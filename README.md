@@ -43,6 +43,7 @@ by the clock times as written, and doesn't allow for the clocks changing in spri
 
 **Two names are the same crew,** both in a roster and for `--crew` and `--keep`, if they differ only in:
 - case, how an accent is encoded, or no-break spaces around them;
+- the kind of i, since `i`, `I`, `ı` and `İ` are one letter, however the dot is encoded;
 - the invisible characters U+00AD, U+200B, U+200C, U+200D, U+2060 and U+FEFF, wherever they are.
 
 Accents matter, and a Latin and a Cyrillic A differ. A crew that's given twice is refused, and so is

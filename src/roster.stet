@@ -16,7 +16,7 @@ pub fn crew_key(name: Str) -> Text {
   claim if name.bytes.all(c => c is '0'..='9' | '-') { result == name }
 
   // Invisible characters go first, since one may stand between a letter and its accent.
-  unicode.name_key(without_invisibles(name))
+  with_plain_i(unicode.name_key(without_invisibles(name)))
 }
 
 fn without_invisibles(name: Str) -> Text {
@@ -30,6 +30,25 @@ fn without_invisibles(name: Str) -> Text {
 
   visible
 }
+
+const dot_above: Char = '\u{307}'
+
+// Turns ı, and the i with an added dot that İ folds to, into i. Other accents stay.
+fn with_plain_i(take folded: Text) -> Text {
+  if folded.is_ascii() { return folded }
+
+  var plain = "", is_on_i = false
+  for c in unicode.nfd(folded).chars {
+    if is_on_i and c == dot_above { continue }
+    plain.push_char(if c == 'ı' { 'i' } else { c })
+    is_on_i = c is 'i' | 'ı' or (is_on_i and goes_before_dot(c))
+  }
+
+  plain
+}
+
+// NFD moves some accents, such as those below a letter, to between the letter and its dot.
+fn goes_before_dot(c: Char) -> Bool { unicode.nfd("{dot_above}{c}") == "{c}{dot_above}" }
 
 pub data Roster { cycle: Cycle, start: Date, crews: List<Crew>, needs: Needs = Map() }
 
