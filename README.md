@@ -155,6 +155,9 @@ If no offsets close every gap, it still prints the best roster, says `the least 
 the like on standard error, and exits with 1. That's so for the depot with a crew needed on every
 shift: its five crews work only 30 lates and 30 nights in 37 days.
 
+**Run `check` on the result.** `stagger` ignores rests and runs, so it can exit with 0 for a roster
+that breaks your limits.
+
 **A moved crew's changeover from its old calendar isn't checked.** Its last old shift and its first
 new one may be too close, or make too long a run, even though `check` passes both rosters.
 
@@ -164,7 +167,8 @@ new one may be too close, or make too long a run, even though `check` passes bot
   may move. That allows five crews on up to 100 days, six on 46, seven on 26 or eight on 17. Use
   `--keep` for the rest.
 
-Six crews on 42 days take under a second, five on 84 about two, and five on 100 about four.
+Depending on the machine, a release takes up to 2 seconds for six crews on 42 days, 2 to 6 seconds
+for five on 84, and 4 to 15 seconds for five on 100.
 
 ## Exit codes
 
