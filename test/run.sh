@@ -85,6 +85,11 @@ tac crowd | "$PROGRAM" calendar - | cmp - named
 ranges=$(seq 20000 -1 1 | sed 's/.*/--crew=&-20000/')
 timeout 60 "$PROGRAM" calendar crowd $ranges | cmp - named
 
+# Of 200,000 numbered crews, only the last has a name that clashes with a place.
+{ head -n 2 crowd; seq 199999 | sed 's/.*/crew & 0/'; echo 'crew 01 0'; } > numbered
+expect_exit 2 timeout 60 "$PROGRAM" calendar numbered --crew 01 --crew 1-2
+expect_text err "no crew named 1-2, and places can't be used"
+
 # Staggers crews that all start at offset 0. It takes a pattern, a need and the offsets to expect.
 expect_staggered() {
   { echo "pattern $1"; echo 'start 2027-01-04'; echo "need $2"; } > bunched
