@@ -20,6 +20,8 @@ pub fn crew_key(name: Str) -> Text {
 }
 
 fn without_invisibles(name: Str) -> Text {
+  claim if name.is_ascii() { result == name }
+
   if name.is_ascii() { return name }
 
   var visible = ""
@@ -34,7 +36,9 @@ fn without_invisibles(name: Str) -> Text {
 const dot_above: Char = '\u{307}'
 
 // Turns ı, and the i with an added dot that İ folds to, into i. Other accents stay.
-fn with_plain_i(take folded: Text) -> Text {
+fn with_plain_i(folded: Str) -> Text {
+  claim if folded.is_ascii() { result == folded }
+
   if folded.is_ascii() { return folded }
 
   var plain = "", is_on_i = false
