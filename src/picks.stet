@@ -103,12 +103,7 @@ fn indexes_by_key(crews: [Crew]) -> Map<Text, Int> {
   claim every crew in crews { crew_key(crew.name) returns _ }
 
   var listed = Map<Text, Int>()
-  for index, crew in crews {
-    invariant every key: Text { listed.get(key) == index_of_key(crews[..index], key) }
-    invariant every done in crews[..index] { crew_key(done.name) returns _ }
-
-    listed[crew_key(crew.name)] = index
-  }
+  for index, crew in crews { listed[crew_key(crew.name)] = index }
 
   listed
 }

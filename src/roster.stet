@@ -13,10 +13,21 @@ pub data Crew { name: Text, offset: Int }
 // Two names mean the same crew exactly when their keys are equal.
 pub fn crew_key(name: Str) -> Text {
   // A place or a range is its own key.
-  claim if name.bytes.all(c => c is '0'..='9' | '-') { result == name }
+  claim if is_digits_and_hyphens(name) { result == name }
 
   // Invisible characters go first, since one may stand between a letter and its accent.
-  with_plain_i(unicode.name_key(without_invisibles(name)))
+  with_plain_i(case_folded(without_invisibles(name)))
+}
+
+pub spec fn is_digits_and_hyphens(name: Str) -> Bool {
+  every c in name.bytes { c == '-' or '0' <= c <= '9' }
+}
+
+// This also trims spaces, and gives each accent one encoding.
+fn case_folded(name: Str) -> Text {
+  claim if is_digits_and_hyphens(name) { result == name }
+
+  unicode.name_key(name)
 }
 
 fn without_invisibles(name: Str) -> Text {

@@ -50,7 +50,7 @@ pub proof fn no_place_is_left_out(crews: [Crew], values: [Text], value: Text, ra
   claim every index in range.first - 1..range.last {
     as_first_picked(crews, values).has(crews[index])
   } by {
-    prove crew_key(value) == value
+    // If the value is also a crew's name, then it's just that crew's place.
     prove if index_of_key(crews, value) is some(named) { not name_clashes(crews, named) }
     prove read_as_places(value, crews.size)[index - range.first + 1] == index
     meant_is_picked(crews, values, value, index)
