@@ -228,7 +228,8 @@ section says otherwise.
     picking them by name. Unless the roster goes by names only, a place or a range leaves out no crew
     at those places. That the printed answers are then the same is only tested.
 14. **Numbered crews.** A crew's name is always accepted, and picks just that crew. If any name
-    clashes with the places, only names are accepted, and only the crews named are picked.
+    clashes with the places, only names are accepted, and only the crews named are picked. This and
+    13 rely on no two crews having the same name, which is only tested.
 15. **Lost output.** A command only exits with 0 or 1 if the system says, after its last line, that
     all its output was written. If the system says that it wasn't, the exit code is 101, or 141 if
     the reader stopped. The message, what happens on a real full disk or pipe, and the same rule for
