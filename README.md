@@ -179,8 +179,8 @@ A reader that stops early, such as `head`, ends the program with 141 and no mess
 
 ## What's proved
 
-These hold for every input, whenever the program gives an answer. They're numbered as the rules in
-[NOTES.md](NOTES.md) are. The proofs cover working an answer out. **Reading the command line and the
+These hold for every input, whenever the program gives an answer.
+The proofs cover working an answer out. **Reading the command line and the
 roster file, and printing the answer or a refusal's message, are only tested,** except where this
 section says otherwise.
 
