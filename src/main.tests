@@ -4,17 +4,15 @@ import ./cycle { Duty }
 import ./plain_cover { Asked, Depot }
 import ./plain_dates { Month, Year, first_of }
 import ./rests { Hours }
-
-const depot = """
-  pattern N R 2E  # winter
-  start 2027-01-04
-  crew Alpha 0
-  crew Zoë 2
-  crew C -1
-  """
+import ./sample_rosters { depot, numbered_yard, three_crews, usual_rules, yard }
 
 fn with_tool(scene: fn()) {
   scenarios.run(main, autostart: false, files: [("depot", depot)], scene)
+}
+
+// Adds shift times and limits to a roster, and checks it.
+fn check_roster(roster: Str, rules: Str = usual_rules) -> CommandResult {
+  run_command("check -", input: "{roster}\n{rules}\n")
 }
 
 fn printed(lines: Str, exit_code: u8 = 0) -> CommandResult {
@@ -119,8 +117,6 @@ test "calendar can show one crew, and dates before the start" with scenarios {
   })
 }
 
-const three_crews = "pattern E L N R\nstart 2027-01-04\ncrew Alpha 0\ncrew Bravo 1\ncrew Cedar 2\n"
-
 test "calendar shows each crew that's named, once, in the order first named" with scenarios {
   with_tool(() => {
     expect run_command("calendar - --days 2 --crew Cedar --crew alpha", input: three_crews)
@@ -223,7 +219,7 @@ test "the first wrong place, range or name is reported as it was typed" with sce
   )
 
   options = values.words().map(value => "{option} {value}").join(" ")
-  roster = each(unsorted_crews, four_crews([0, 1, -3, 3]))
+  roster = each(unsorted_crews, yard([0, 1, -3, 3]))
   with_tool(() => {
     expect run_command("{command} - {options}", input: roster)
       == refused("the roster has no {missing}")
@@ -325,7 +321,7 @@ test "a zero-width space after a name doesn't make it another crew" with scenari
 }
 
 test "--keep finds a name that has a soft hyphen, and it stays as written" with scenarios {
-  roster = four_crews([0, 0, 2, 4]).replace("Alpha", "Al\u{ad}pha")
+  roster = yard([0, 0, 2, 4]).replace("Alpha", "Al\u{ad}pha")
   with_tool(() => {
     expect run_command("stagger - --keep alpha", input: roster)
       == printed(roster.replace("Bravo 0", "Bravo 6"))
@@ -526,31 +522,29 @@ test "rewrite adjusts the offsets, and the calendar stays the same" with scenari
   })
 }
 
-fn check_pattern(text: Str) -> CommandResult {
-  roster = """
-    pattern {text}
-    start 2027-01-04
-    crew A 0
-    shift E 06:00-14:00
-    shift L 16:00-00:30
-    shift N 22:00-07:00
-    min-rest 11h
-    max-run 6
-    """
-  run_command("check -", input: roster)
-}
+fn one_crew(pattern_text: Str) -> Text { "pattern {pattern_text}\nstart 2027-01-04\ncrew A 0" }
+
+// L ends after midnight, and N ends after the next day's E starts.
+const late_rules = """
+  shift E 06:00-14:00
+  shift L 16:00-00:30
+  shift N 22:00-07:00
+  min-rest 11h
+  max-run 6
+  """
 
 const limits = "(rests of at least 660 minutes, runs of at most 6 days)"
 
 test "check exits with 0 if the limits are kept" with scenarios {
   with_tool(() => {
-    expect check_pattern("(2E 2L 2N 4R)x3 5E 2R") == printed("0 problems in 37 days {limits}.")
+    expect check_roster(one_crew("(2E 2L 2N 4R)x3 5E 2R"), late_rules)
+      == printed("0 problems in 37 days {limits}.")
   })
 }
 
 test "a rest day ends a run, even if a night shift spills into it" with scenarios {
   with_tool(() => {
-    expect check_pattern("6N R") == printed("0 problems in 7 days {limits}.")
+    expect check_roster(one_crew("6N R"), late_rules) == printed("0 problems in 7 days {limits}.")
   })
 }
 
@@ -566,8 +560,8 @@ test "check lists each problem, and exits with 1" with scenarios {
     1 problem in 1 day {limits}.
     """
   with_tool(() => {
-    expect check_pattern("2E N E 2R 3L") == printed(broken, exit_code: 1)
-    expect check_pattern("E") == printed(endless, exit_code: 1)
+    expect check_roster(one_crew("2E N E 2R 3L"), late_rules) == printed(broken, exit_code: 1)
+    expect check_roster(one_crew("E"), late_rules) == printed(endless, exit_code: 1)
   })
 }
 
@@ -679,18 +673,6 @@ test "check prints what a plain model finds, for any times and limits" (office: 
     expect lines[lines.size - 1].starts_with("{expected.size.with_commas()} problem")
     expect ran.exit_code == if expected.is_empty() { 0 } else { 1 }
   })
-}
-
-const usual_rules = """
-  shift E 06:00-14:00
-  shift L 14:00-22:00
-  shift N 22:00-06:00
-  min-rest 11h
-  max-run 6
-  """
-
-fn check_roster(roster: Str) -> CommandResult {
-  run_command("check -", input: "{roster}\n{usual_rules}\n")
 }
 
 fn limits_and_cover(span: Str) -> Text { "{limits.trim_suffix(")")}, cover for {span})" }
@@ -814,35 +796,21 @@ test "check adds the gaps that a plain model finds to what it said without needs
   })
 }
 
-fn four_crews(offsets: [Int; 4]) -> Text {
-  """
-    pattern 2E 2L 2N 2R
-    start 2027-01-04
-    crew Alpha {offsets[0]}
-    crew Bravo {offsets[1]}
-    crew Cedar {offsets[2]}
-    crew Delta {offsets[3]}
-    need E 1
-    need L 1
-    need N 1
-    """
-}
-
 test "stagger moves the fewest crews that close every gap, and then check passes" with scenarios {
   with_tool(() => {
-    ran = run_command("stagger -", input: four_crews([0, 1, -3, 3]) + "\n")
-    expect ran == printed(four_crews([7, 1, -3, 3]))
+    ran = run_command("stagger -", input: yard([0, 1, -3, 3]) + "\n")
+    expect ran == printed(yard([7, 1, -3, 3]))
     expect check_roster(ran.stdout).exit_code == 0
     expect run_command("stagger -", input: ran.stdout) == ran
   })
 }
 
 test "stagger leaves alone every crew that --keep names" with scenarios {
-  roster = four_crews([0, 1, -3, 3]) + "\n"
+  roster = yard([0, 1, -3, 3]) + "\n"
   with_tool(() => {
-    expect run_command("stagger - --keep alpha", input: roster) == printed(four_crews([0, 2, 4, 6]))
+    expect run_command("stagger - --keep alpha", input: roster) == printed(yard([0, 2, 4, 6]))
     expect run_command("stagger - --keep ALPHA --keep Cedar --keep '\u{a0}alpha'", input: roster)
-      == left_short(four_crews([0, 1, -3, 3]), 3)
+      == left_short(yard([0, 1, -3, 3]), 3)
     expect run_command("stagger - --keep Nobody --keep Alpha --keep Else", input: roster)
       == refused("the roster has no crew named Nobody")
   })
@@ -852,24 +820,12 @@ test "stagger keeps crews by place, and they don't count toward its limit" with 
   var eleven = "pattern 7E 77R\nstart 2027-01-04\n"
   for at, name in "ABCDEFGHIJK".char_list() { eleven.add("crew {name} {7 * at}\n") }
   with_tool(() => {
-    expect run_command("stagger - --keep 1", input: four_crews([0, 1, -3, 3]) + "\n")
-      == printed(four_crews([0, 2, 4, 6]))
+    expect run_command("stagger - --keep 1", input: yard([0, 1, -3, 3]) + "\n")
+      == printed(yard([0, 2, 4, 6]))
     expect run_command("stagger - --keep 1-8 --keep i", input: "{eleven}crew L 3\nneed E 1\n")
       == printed("{eleven}crew L 77\nneed E 1")
   })
 }
-
-const numbered_yard = """
-  pattern 2E 2L 2N 2R
-  start 2027-01-04
-  crew 2 0
-  crew 3 0
-  crew 4 2
-  crew 5 4
-  need E 1
-  need L 1
-  need N 1
-  """
 
 test "--keep 2 keeps the crew named 2, though another is at that place" with scenarios {
   with_tool(() => {

@@ -1,0 +1,38 @@
+// Rosters that several files of tests share.
+
+pub const depot = """
+  pattern N R 2E  # winter
+  start 2027-01-04
+  crew Alpha 0
+  crew Zoë 2
+  crew C -1
+  """
+
+pub const three_crews =
+  "pattern E L N R\nstart 2027-01-04\ncrew Alpha 0\ncrew Bravo 1\ncrew Cedar 2\n"
+
+pub const usual_rules = """
+  shift E 06:00-14:00
+  shift L 14:00-22:00
+  shift N 22:00-06:00
+  min-rest 11h
+  max-run 6
+  """
+
+// With its offsets two days apart, the yard has a crew on every shift.
+pub fn yard(offsets: [Int; 4], names: [Str; 4] = ["Alpha", "Bravo", "Cedar", "Delta"]) -> Text {
+  """
+    pattern 2E 2L 2N 2R
+    start 2027-01-04
+    crew {names[0]} {offsets[0]}
+    crew {names[1]} {offsets[1]}
+    crew {names[2]} {offsets[2]}
+    crew {names[3]} {offsets[3]}
+    need E 1
+    need L 1
+    need N 1
+    """
+}
+
+// Its names clash with its places.
+pub const numbered_yard = yard([0, 0, 2, 4], names: ["2", "3", "4", "5"])
