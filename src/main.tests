@@ -1,10 +1,12 @@
 // These tests run the real main on a simulated machine.
 import server/scenarios { CommandResult, run_command, write_file }
 import ./cycle { Duty }
+import ./plain_calendar { Viewing }
 import ./plain_cover { Asked, Depot }
-import ./plain_dates { Month, Year, first_of }
-import ./rests { Hours }
+import ./plain_dates { DrawnDate, first_of }
+import ./plain_limits { Office }
 import ./sample_rosters { depot, numbered_yard, three_crews, usual_rules, yard }
+import ./samples { word }
 
 fn with_tool(scene: fn()) {
   scenarios.run(main, autostart: false, files: [("depot", depot)], scene)
@@ -65,8 +67,6 @@ test "a standard pattern stays as it was saved, even if it's longer than what wa
       == printed("5E 2R 5L R N 2R (5E 2R 5L 3R)x3\nIt starts on day 48 of the given pattern.")
   })
 }
-
-fn word(days: [Duty]) -> Text { days.map(duty => duty.symbol()).join("") }
 
 test "same and standard name the day that turning the letters finds" (
   others: List<Duty>,
@@ -412,15 +412,8 @@ test "a crew isn't lost in a comment that ends with a bare carriage return" with
   })
 }
 
-// A roster, and the dates to show of it, as plain_dates counts them.
-type Viewing { letters: Text, offsets: List<Int>, start: Int, from: Int?, days: Int? }
-
 fn Viewing.run(self, command: Str) -> CommandResult {
-  var roster = "pattern {@letters}\nstart {plain_dates.text(@start)}\n", options = ""
-  for at, offset in @offsets { roster.add("crew C{at} {offset}\n") }
-  if @from is some(date) { options.add(" --from {plain_dates.text(date)}") }
-  if @days is some(days) { options.add(" --days {days}") }
-  run_command("{command} -{options}", input: roster)
+  run_command("{command} -{@options()}", input: @file())
 }
 
 // Returns the words of each row that a command prints.
@@ -430,15 +423,10 @@ fn Viewing.table(self, command: Str) -> List<List<Text>> {
   ran.stdout.lines().map(line => line.words().map(cell => "{cell}"))
 }
 
-fn Viewing.letter(self, offset: Int, date: Int) -> Text {
-  at = (offset % @letters.size + date - @start).floor_mod(@letters.size)
-  @letters[at..at + 1]
-}
-
 // Sets the calendar against the pattern, and then the counts and one crew's calendar against that.
 fn Viewing.expect_agreement(self) {
-  first = @from else @start
-  days = @days else @letters.size
+  first = @first_date()
+  days = @day_count()
   if plain_dates.is_past_9999(first + days - 1) {
     for command in ["calendar", "cover"] {
       expect @run(command)
@@ -457,7 +445,7 @@ fn Viewing.expect_agreement(self) {
   for row in 1..=days {
     date = first + row - 1
     label: List<Text> = [plain_dates.weekday(date), plain_dates.text(date)]
-    expect duties[row] == label + @offsets.map(offset => @letter(offset, date))
+    expect duties[row] == label + @duties(date)
 
     cells = duties[row][2..]
     expect counts[row]
@@ -466,11 +454,7 @@ fn Viewing.expect_agreement(self) {
   }
 }
 
-type DaysIn = Int where 0 <= it <= 30
-type DrawnDate { year: Year, month: Month, days_in: DaysIn }
 type DaysShown = Int where 1 <= it <= 70
-
-fn DrawnDate.number(self) -> Int { first_of(@year, @month) + @days_in }
 
 test "calendar and cover agree with the pattern and each other, on any dates" (
   cycle: Cycle,
@@ -597,70 +581,6 @@ test "check counts both the hours and the minutes of a rest limit" with scenario
     expect run_command("check -", input: with_min_rest("10h80m"))
       == printed("0 problems in 3 days (rests of at least 680 minutes, runs of at most 6 days).")
   })
-}
-
-type RestLimit = Int where 0 <= it <= 4 * 1440
-type RunLimit = Int where 1 <= it <= 8
-
-// The shifts are E, L and N, in that order.
-type Office { cycle: Cycle, shifts: [Hours; 3], min_rest: RestLimit, max_run: RunLimit }
-
-fn clock(minute: Int) -> Text { "{(minute / 60).zero_pad(2)}:{(minute % 60).zero_pad(2)}" }
-
-fn Office.file(self) -> Text {
-  var file = "pattern {word(@cycle.days)}\nstart 2027-01-04\ncrew A 3\n"
-  for at, shift in @shifts {
-    file.add("shift {"ELN"[at..at + 1]} {clock(shift.start)}-{clock(shift.end)}\n")
-  }
-
-  file + "min-rest {@min_rest / 60}h{@min_rest % 60}m\nmax-run {@max_run}\n"
-}
-
-fn Office.day_name(self, day: Int) -> Text {
-  size = @cycle.days.size
-  "day {day % size + 1}{" of the next cycle".repeat(day / size)}"
-}
-
-// Lays the shifts of two turns on one clock, and measures between each and the next.
-fn Office.short_rest_lines(self) -> List<Text> {
-  days = @cycle.days + @cycle.days
-  worked = List.filled_by(days.size, day => day).filter(day => days[day] != :rest)
-  var lines = List<Text>()
-  for at, day in worked[..worked.size / 2] {
-    next = worked[at + 1]
-    shift = @shifts[Int(days[day])]
-    var end = day * 1440 + shift.start + 1
-    while end % 1440 != shift.end { end += 1 }
-    gap = next * 1440 + @shifts[Int(days[next])].start - end
-    if gap >= @min_rest { continue }
-
-    length =
-      "{if gap < 0 { "an overlap of " } else { "" }}{gap.abs().with_noun("minute", "minutes")}"
-    ends = [day, next].map(each => "{days[each].symbol()} on {@day_name(each)}")
-    lines.push("Short rest: {length} between {ends.join(" and ")}.")
-  }
-
-  lines
-}
-
-// Splits three turns at their rest days, and keeps the runs that start in the middle one.
-fn Office.long_run_lines(self) -> List<Text> {
-  letters = word(@cycle.days)
-  if not letters.has('R') {
-    return ["Long run: the cycle has no rest day, so the work never ends."]
-  }
-
-  var lines = List<Text>(), day = -letters.size
-  for work in letters.repeat(3).split('R') {
-    if 0 <= day < letters.size and work.size > @max_run {
-      span = "from {@day_name(day)} to {@day_name(day + work.size - 1)}"
-      lines.push("Long run: {work.size.with_commas()} days of work {span}.")
-    }
-
-    day += work.size + 1
-  }
-
-  lines
 }
 
 test "check prints what a plain model finds, for any times and limits" (office: Office)

@@ -21,6 +21,11 @@ pub fn first_of(year: Year, month: Month) -> Int {
   date + month_lengths(year)[..month - 1].sum()
 }
 
+pub type DaysIn = Int where 0 <= it <= 30
+pub data DrawnDate { year: Year, month: Month, days_in: DaysIn }
+
+pub fn DrawnDate.number(self) -> Int { first_of(@year, @month) + @days_in }
+
 pub fn is_past_9999(date: Int) -> Bool { date >= 25 * days_in_400_years }
 
 pub fn text(date: Int) -> Text {

@@ -14,3 +14,6 @@ pub fn all_cycles(longest: Int) -> List<Cycle> {
 
   cycles
 }
+
+// Returns a letter for each day, as in EELR.
+pub fn word(days: [Duty]) -> Text { days.map(duty => duty.symbol()).join("") }
