@@ -33,6 +33,3 @@ pub fn yard(offsets: [Int; 4], names: [Str; 4] = ["Alpha", "Bravo", "Cedar", "De
     need N 1
     """
 }
-
-// Its names clash with its places.
-pub const numbered_yard = yard([0, 0, 2, 4], names: ["2", "3", "4", "5"])

@@ -17,3 +17,6 @@ pub fn all_cycles(longest: Int) -> List<Cycle> {
 
 // Returns a letter for each day, as in EELR.
 pub fn word(days: [Duty]) -> Text { days.map(duty => duty.symbol()).join("") }
+
+// Returns the choice that a drawn number stands for, however large it is.
+pub fn choice(choices: [Text], number: Int) -> Text { choices[number % choices.size] }
