@@ -33,3 +33,16 @@ pub fn yard(offsets: [Int; 4], names: [Str; 4] = ["Alpha", "Bravo", "Cedar", "De
     need N 1
     """
 }
+
+// The rest between L and E is 11 hours and 20 minutes.
+pub fn with_min_rest(limit: Str) -> Text {
+  """
+    pattern L E R
+    start 2027-01-04
+    crew A 0
+    shift E 07:00-15:00
+    shift L 11:40-19:40
+    min-rest {limit}
+    max-run 6
+    """
+}
