@@ -1,0 +1,17 @@
+// The rewrite command.
+import server/scenarios { run_command }
+import ../main { printed, with_tool }
+
+test "rewrite adjusts the offsets, and the calendar stays the same" with scenarios {
+  rewritten = """
+    pattern 2E N R  # winter
+    start 2027-01-04
+    crew Alpha 2
+    crew Zoë 0
+    crew C 1
+    """
+  with_tool(() => {
+    expect run_command("rewrite depot") == printed(rewritten)
+    expect run_command("calendar -", input: rewritten) == run_command("calendar depot")
+  })
+}
