@@ -1,5 +1,5 @@
 // The commands that print a row for each date: calendar and cover.
-import server/scenarios { CommandResult, run_command }
+import server/scenarios { CommandResult, run_command, write_file }
 import ../cycle { Cycle }
 import ../main { printed, refused, with_tool }
 import ../plain_calendar { Viewing }
@@ -66,6 +66,27 @@ test "cover counts the crews on each shift, including two with one offset" with 
     expect run_command("cover -", input: "{depot}\ncrew D 4") == printed(expected)
     expect run_command("cover depot --from 2027-01-03 --days 1").stdout
       .ends_with("Rest\nSun 2027-01-03      2     0      0     1\n")
+  })
+}
+
+test "cover counts back from the start date across a leap day" with scenarios {
+  roster = """
+    pattern E L N 2R
+    start 2028-03-01
+    crew Alpha 0
+    crew Bravo 1
+    crew Cedar -1
+    crew Delta 5
+    """
+  expected = """
+    Date            Early  Late  Night  Rest
+    Mon 2028-02-28      0     0      1     3
+    Tue 2028-02-29      1     0      0     3
+    Wed 2028-03-01      2     1      0     1
+    """
+  with_tool(() => {
+    write_file("depot.rota", "{roster}\n")
+    expect run_command("cover depot.rota --from 2028-02-28 --days 3") == printed(expected)
   })
 }
 

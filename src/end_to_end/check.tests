@@ -5,7 +5,7 @@ import ../main { check_roster, printed, refused, with_tool }
 import ../plain_cover { Asked, Depot }
 import ../plain_dates { DrawnDate }
 import ../plain_limits { Office }
-import ../sample_rosters { three_crews, with_min_rest }
+import ../sample_rosters { three_crews, usual_rules, with_min_rest }
 
 // Rests and runs
 
@@ -49,6 +49,19 @@ test "check lists each problem, and exits with 1" with scenarios {
   with_tool(() => {
     expect check_roster(one_crew("2E N E 2R 3L"), late_rules) == printed(broken, exit_code: 1)
     expect check_roster(one_crew("E"), late_rules) == printed(endless, exit_code: 1)
+  })
+}
+
+test "check finds an overlap and a long run across the join" with scenarios {
+  found = """
+    Short rest: an overlap of 60 minutes between N on day 8 and E on day 1 of the next cycle.
+    Long run: 7 days of work from day 4 to day 2 of the next cycle.
+    2 problems in 8 days {limits}.
+    """
+  rules = usual_rules.replace("22:00-06:00", "22:00-07:00")
+  with_tool(() => {
+    expect check_roster("pattern 2E R 3L 2N\nstart 2027-01-04\ncrew Alpha 0", rules)
+      == printed(found, exit_code: 1)
   })
 }
 

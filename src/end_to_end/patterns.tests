@@ -13,6 +13,15 @@ test "expand prints each day, or says where the pattern is wrong" with scenarios
   })
 }
 
+test "expand takes either case and any times sign, but needs a space after a repeat"
+    with scenarios {
+  with_tool(() => {
+    expect run_command("expand '2e (L (n)×2 R)X2 3R'") == printed("E E L N N R L N N R R R R")
+    expect run_command("expand '2N (E R)x35E'")
+      == refused("pattern, character 12: expected a space after the repeat")
+  })
+}
+
 test "same exits with 0 for one rotation, and 1 for two" with scenarios {
   with_tool(() => {
     expect run_command("same '2E 2L 4R' 'L 4R 2E L'")
@@ -23,10 +32,21 @@ test "same exits with 0 for one rotation, and 1 for two" with scenarios {
   })
 }
 
+test "same ignores how often a cycle is written out, but not its shifts' order" with scenarios {
+  with_tool(() => {
+    expect run_command("same '(E L 2R)x2' 'R E L R'")
+      == printed("The same rotation: the second starts on day 4 of the first.")
+    expect run_command("same '2E 2L 2N 4R' '2N 2L 2E 4R'")
+      == printed("Different rotations.", exit_code: 1)
+  })
+}
+
 test "standard prints the pattern, and where it starts" with scenarios {
   with_tool(() => {
     expect run_command("standard '(2E 2L 2N 4R)x3 5E 2R'")
       == printed("5E 2R (2E 2L 2N 4R)x3\nIt starts on day 31 of the given pattern.")
+    expect run_command("standard 'R (2N 2R)x2 3E R'")
+      == printed("3E (2R 2N)x2 2R\nIt starts on day 10 of the given pattern.")
     expect run_command("standard REEREE")
       == printed("2E R\nIt starts on day 2 of the given pattern.")
   })
