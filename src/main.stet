@@ -8,12 +8,13 @@ import ./compact
 import ./cycle { Cycle }
 import ./gaps { Gap }
 import ./pattern
-import ./picks { BadPick }
+import ./picks
+import ./refusals
 import ./report
 import ./roster { Crew, Roster }
 import ./roster_file
 import ./rotation
-import ./stagger { Kept, Refusal }
+import ./stagger { Kept }
 
 // Expands, checks and compares crew rotations, such as "(2E 2L 2N 4R)x3 5E 2R".
 // --crew and --keep take a crew's name, its place in the roster such as 3, or a range such as 2-4.
@@ -49,55 +50,31 @@ CalendarOptions is cli.Cli { from as "--from DATE", crews as "--crew CREWS" }
 CoverOptions is cli.Cli { from as "--from DATE" }
 StaggerOptions is cli.Cli { kept as "--keep CREWS" }
 
-// Input that can't be used, with the message for the user.
-type BadInput { message: Text }
-
 const exit_ok: u8 = 0
 const exit_no: u8 = 1
 const exit_trouble: u8 = 2
 const exit_output_lost: u8 = 101
 const exit_reader_stopped: u8 = 141
 
-fn read_pattern(text: Str, label: Str = "pattern") -> Cycle {
-  pattern.parse(text) catch e {
-    fail BadInput { message: "{label}, character {text[..e.offset].char_count() + 1}: {e.message}" }
-  }
-}
+// Reading what the user gave
 
-fn bad_file(file: cli.FileOrDash, problem: Str) -> BadInput {
-  BadInput { message: "{file.text()}: {problem}" }
+fn read_pattern(text: Str, label: Str = "pattern") -> Cycle {
+  pattern.parse(text) catch e { fail refusals.bad_pattern(label, text, e) }
 }
 
 fn read_source(file: cli.FileOrDash) -> Text {
-  bytes = io.reader_or_stdin(file.path()).read_all() catch e {
-    fail BadInput { message: "{e.unquoted()}" }
-  }
+  bytes = io.reader_or_stdin(file.path()).read_all() catch e { fail refusals.unreadable_file(e) }
 
-  bytes.into_text() else fail bad_file(file, "this isn't UTF-8 text")
+  bytes.into_text() else fail refusals.bad_file(file, "this isn't UTF-8 text")
 }
 
 fn read_roster(file: cli.FileOrDash) -> Roster {
   source = read_source(file)
-  roster_file.parse(source) catch e { fail bad_file(file, e.message) }
-}
-
-fn pick_crews(roster: Roster, values: [Text]) -> List<Crew> {
-  picks.choose(roster.crews, values) catch e { fail BadInput { message: explain_pick(e) } }
-}
-
-fn explain_pick(bad: BadPick) -> Text {
-  match bad {
-    :unknown_name(value) => "the roster has no crew named {value}"
-    :unknown_places(value) => "the roster has no crews at {value}"
-    :names_only(value) => {
-      reason = "places can't be used because a crew's name clashes with them"
-      "the roster has no crew named {value}, and {reason}"
-    }
-  }
+  roster_file.parse(source) catch e { fail refusals.bad_file(file, e.message) }
 }
 
 // Returns the crews that are picked, in the order first picked, or all of them if none is.
-fn choose_crews(roster: Roster, values: [Text]) -> List<Crew> {
+fn crews_to_show(roster: Roster, values: [Text]) -> List<Crew> {
   claim succeeds == picks.are_valid(roster.crews, values)
 
   // Each crew has its own name and offset, and those that are picked are there once each.
@@ -111,20 +88,43 @@ fn choose_crews(roster: Roster, values: [Text]) -> List<Crew> {
 
   claim if values.is_empty() { succeeds and result == roster.crews }
 
-  if values.is_empty() { roster.crews } else { pick_crews(roster, values) }
+  if values.is_empty() { return roster.crews }
+
+  picks.choose(roster.crews, values) catch e { fail refusals.bad_pick(e) }
 }
 
-fn choose_period(roster: Roster, from: Date?, days: DayCount?) -> Period {
+fn crews_to_keep(roster: Roster, values: [Text]) -> Kept {
+  // Just the crews that are picked are kept, and it's refused exactly when a value picks none.
+  claim succeeds == picks.are_valid(roster.crews, values)
+  claim if succeeds {
+    every crew in picks.as_first_picked(roster.crews, values) { result.has(crew.name) }
+  }
+
+  claim if succeeds {
+    every own in result {
+      any crew in picks.as_first_picked(roster.crews, values) { crew.name == own }
+    }
+  }
+
+  if values.is_empty() { return Set() }
+
+  picked = picks.choose(roster.crews, values) catch e { fail refusals.bad_pick(e) }
+  Set.of(picked.map(crew => crew.name))
+}
+
+fn period_to_show(roster: Roster, from: Date?, days: DayCount?) -> Period {
   Period.lasting(from else roster.start, days else roster.cycle.days.size)
-    else fail BadInput { message: "the dates would run past the year 9999, so give fewer --days" }
+    else fail refusals.period_too_long()
 }
 
-fn expand(text: Str) -> u8 {
+// The commands. Each prints its answer and returns its exit code, or fails with a BadInput.
+
+fn run_expand(text: Str) -> u8 {
   Console.print(read_pattern(text).spelled_out())
   exit_ok
 }
 
-fn compare(first_text: Str, second_text: Str) -> u8 {
+fn run_same(first_text: Str, second_text: Str) -> u8 {
   // The exit code is 0 if the two patterns are one rotation, and 1 if they aren't.
   spec start = rotation.find_start(pattern.parse(first_text), pattern.parse(second_text))
   claim if succeeds {
@@ -145,36 +145,36 @@ fn compare(first_text: Str, second_text: Str) -> u8 {
   exit_ok
 }
 
-fn print_standard(text: Str) -> u8 {
+fn run_standard(text: Str) -> u8 {
   standard = rotation.standardize(read_pattern(text))
   Console.print(compact.write(standard.cycle))
   Console.print("It starts on day {standard.skipped + 1} of the given pattern.")
   exit_ok
 }
 
-fn print_calendar(file: cli.FileOrDash, options: CalendarOptions) -> u8 {
+fn run_calendar(file: cli.FileOrDash, options: CalendarOptions) -> u8 {
   roster = read_roster(file)
-  crews = choose_crews(roster, options.crews)
-  period = choose_period(roster, options.from, options.days)
+  crews = crews_to_show(roster, options.crews)
+  period = period_to_show(roster, options.from, options.days)
   calendar.write_duties(roster, crews, period, line => Console.print(line))
   exit_ok
 }
 
-fn print_cover(file: cli.FileOrDash, options: CoverOptions) -> u8 {
+fn run_cover(file: cli.FileOrDash, options: CoverOptions) -> u8 {
   roster = read_roster(file)
-  period = choose_period(roster, options.from, options.days)
+  period = period_to_show(roster, options.from, options.days)
   calendar.write_cover(roster, period, line => Console.print(line))
   exit_ok
 }
 
-fn rewrite(file: cli.FileOrDash) -> u8 {
+fn run_rewrite(file: cli.FileOrDash) -> u8 {
   // What's printed is the text that was read back, byte for byte.
   claim if succeeds {
     last roster_file.standardize returned text and io.printed() == text.bytes
   }
 
   source = read_source(file)
-  rewritten = roster_file.standardize(source) catch e { fail bad_file(file, e.message) }
+  rewritten = roster_file.standardize(source) catch e { fail refusals.bad_file(file, e.message) }
   Console.print(rewritten.trim_suffix("\n"))
   exit_ok
 }
@@ -191,16 +191,12 @@ fn find_gaps(roster: Roster) -> List<Gap> {
   if roster.needs.is_empty() { return [] }
 
   span = gaps.span(roster)
-  if Period.lasting(roster.start, span) is none {
-    fail BadInput {
-      message: "checking cover for {span.with_commas()} days would run past the year 9999",
-    }
-  }
+  if Period.lasting(roster.start, span) is none { fail refusals.span_too_long(span) }
 
   gaps.find(roster)
 }
 
-fn check_limits(file: cli.FileOrDash) -> u8 {
+fn run_check(file: cli.FileOrDash) -> u8 {
   // The exit code is 0 if the roster that was read keeps its limits and is never short, on any day
   // past or future, and otherwise 1.
   claim if succeeds {
@@ -214,7 +210,10 @@ fn check_limits(file: cli.FileOrDash) -> u8 {
   }
 
   source = read_source(file)
-  (roster, rules) = roster_file.parse_with_rules(source) catch e { fail bad_file(file, e.message) }
+  (roster, rules) = roster_file.parse_with_rules(source) catch e {
+    fail refusals.bad_file(file, e.message)
+  }
+
   problems = report.problems(roster.cycle, rules)
   found = find_gaps(roster)
   for problem in problems { Console.print(problem) }
@@ -224,41 +223,11 @@ fn check_limits(file: cli.FileOrDash) -> u8 {
   if count == 0 { exit_ok } else { exit_no }
 }
 
-fn choose_kept(roster: Roster, values: [Text]) -> Kept {
-  // Just the crews that are picked are kept, and it's refused exactly when a value picks none.
-  claim succeeds == picks.are_valid(roster.crews, values)
-  claim if succeeds {
-    every crew in picks.as_first_picked(roster.crews, values) { result.has(crew.name) }
-  }
-
-  claim if succeeds {
-    every own in result {
-      any crew in picks.as_first_picked(roster.crews, values) { crew.name == own }
-    }
-  }
-
-  if values.is_empty() { return Set() }
-
-  Set.of(pick_crews(roster, values).map(crew => crew.name))
-}
-
-fn explain(refusal: Refusal, days: Int) -> Text {
-  match refusal {
-    :no_needs => `there is no "need" line`
-    :long_cycle =>
-      "the cycle has {days.with_commas()} days, and stagger takes at most {stagger.max_cycle_days}"
-    :too_many_choices(movable) => {
-      limit = "over {stagger.max_choices.with_commas()} choices of offsets"
-      "{movable.with_commas()} crews on {days} days have {limit}, so hold some still with --keep"
-    }
-  }
-}
-
-fn print_staggered(file: cli.FileOrDash, options: StaggerOptions) -> u8 {
+fn run_stagger(file: cli.FileOrDash, options: StaggerOptions) -> u8 {
   // What's printed reads back as the best roster, and the exit code says if that's ever short.
   claim if succeeds {
     last read_source returned given
-      and last choose_kept returned held
+      and last crews_to_keep returned held
       and last stagger.best returned chosen
       and last roster_file.with_offsets returned text
       and io.printed() == text.bytes
@@ -279,10 +248,10 @@ fn print_staggered(file: cli.FileOrDash, options: StaggerOptions) -> u8 {
   claim if fails { Console.print never called }
 
   source = read_source(file)
-  roster = roster_file.parse(source) catch e { fail bad_file(file, e.message) }
-  kept = choose_kept(roster, options.kept)
+  roster = roster_file.parse(source) catch e { fail refusals.bad_file(file, e.message) }
+  kept = crews_to_keep(roster, options.kept)
   best = stagger.best(roster, kept) catch e {
-    fail bad_file(file, explain(e, roster.cycle.days.size))
+    fail refusals.cannot_stagger(file, e, roster.cycle.days.size)
   }
 
   Console.print(roster_file.with_offsets(source, roster, best.roster).trim_suffix("\n"))
@@ -297,14 +266,14 @@ fn print_staggered(file: cli.FileOrDash, options: StaggerOptions) -> u8 {
 
 fn run(command: Command) -> u8 {
   match command {
-    :expand(text) => expand(text)
-    :same(first, second) => compare(first, second)
-    :standard(text) => print_standard(text)
-    :calendar(file, options) => print_calendar(file, options)
-    :cover(file, options) => print_cover(file, options)
-    :rewrite(file) => rewrite(file)
-    :check(file) => check_limits(file)
-    :stagger(file, options) => print_staggered(file, options)
+    :expand(text) => run_expand(text)
+    :same(first, second) => run_same(first, second)
+    :standard(text) => run_standard(text)
+    :calendar(file, options) => run_calendar(file, options)
+    :cover(file, options) => run_cover(file, options)
+    :rewrite(file) => run_rewrite(file)
+    :check(file) => run_check(file)
+    :stagger(file, options) => run_stagger(file, options)
   }
 }
 
