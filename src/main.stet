@@ -6,7 +6,7 @@ import time { Date }
 import ./calendar { Period }
 import ./compact
 import ./cycle { Cycle }
-import ./gaps { Gap }
+import ./gaps
 import ./pattern
 import ./picks
 import ./refusals
@@ -179,23 +179,6 @@ fn run_rewrite(file: cli.FileOrDash) -> u8 {
   exit_ok
 }
 
-// A roster that needs nothing has no span, so its cycle may run past the year 9999.
-fn find_gaps(roster: Roster) -> List<Gap> {
-  claim if succeeds { result.is_empty() == gaps.is_always_covered(roster) }
-  claim if succeeds { gaps.lists_gaps(result, roster, 3 * gaps.span(roster)) }
-
-  // It's refused exactly when there's a need and the span's last date is past the year 9999.
-  claim fails
-    == (not roster.needs.is_empty() and roster.start.plus_days(gaps.span(roster) - 1) is none)
-
-  if roster.needs.is_empty() { return [] }
-
-  span = gaps.span(roster)
-  if Period.lasting(roster.start, span) is none { fail refusals.span_too_long(span) }
-
-  gaps.find(roster)
-}
-
 fn run_check(file: cli.FileOrDash) -> u8 {
   // The exit code is 0 if the roster that was read keeps its limits and is never short, on any day
   // past or future, and otherwise 1.
@@ -214,13 +197,9 @@ fn run_check(file: cli.FileOrDash) -> u8 {
     fail refusals.bad_file(file, e.message)
   }
 
-  problems = report.problems(roster.cycle, rules)
-  found = find_gaps(roster)
-  for problem in problems { Console.print(problem) }
-  for gap in found { Console.print(report.describe_gap(gap, roster.start)) }
-  count = problems.size + found.size
-  Console.print(report.summary(roster, rules, count))
-  if count == 0 { exit_ok } else { exit_no }
+  problems = report.problems(roster, rules) catch e { fail refusals.span_too_long(e.days) }
+  report.write(problems, roster, rules, line => Console.print(line))
+  if problems.count() == 0 { exit_ok } else { exit_no }
 }
 
 fn run_stagger(file: cli.FileOrDash, options: StaggerOptions) -> u8 {
