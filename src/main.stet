@@ -68,10 +68,11 @@ fn read_source(file: cli.FileOrDash) -> Text {
   bytes.into_text() else fail refusals.bad_file(file, "this isn't UTF-8 text")
 }
 
-fn read_roster(file: cli.FileOrDash) -> Roster {
-  source = read_source(file)
+fn parse_roster(file: cli.FileOrDash, source: Str) -> Roster {
   roster_file.parse(source) catch e { fail refusals.bad_file(file, e.message) }
 }
+
+fn read_roster(file: cli.FileOrDash) -> Roster { parse_roster(file, read_source(file)) }
 
 // Returns the crews that are picked, in the order first picked, or all of them if none is.
 fn crews_to_show(roster: Roster, values: [Text]) -> List<Crew> {
@@ -167,6 +168,9 @@ fn run_cover(file: cli.FileOrDash, options: CoverOptions) -> u8 {
   exit_ok
 }
 
+// An edited roster already ends with a line break, and Console.print would add a second.
+fn print_roster(text: Str) { Console.print(text.trim_suffix("\n")) }
+
 fn run_rewrite(file: cli.FileOrDash) -> u8 {
   // What's printed is the text that was read back, byte for byte.
   claim if succeeds {
@@ -175,7 +179,7 @@ fn run_rewrite(file: cli.FileOrDash) -> u8 {
 
   source = read_source(file)
   rewritten = roster_file.standardize(source) catch e { fail refusals.bad_file(file, e.message) }
-  Console.print(rewritten.trim_suffix("\n"))
+  print_roster(rewritten)
   exit_ok
 }
 
@@ -212,34 +216,28 @@ fn run_stagger(file: cli.FileOrDash, options: StaggerOptions) -> u8 {
       and io.printed() == text.bytes
       and roster_file.parse(text) == chosen.roster
       and stagger.is_best(roster_file.parse(given), held, chosen.roster)
-      and last Stdout.flush returned flushed
-      and result
-        == if flushed is :failed(_) {
-          101
-        } else if gaps.is_always_covered(chosen.roster) {
-          0
-        } else {
-          1
-        }
+      and result == if gaps.is_always_covered(chosen.roster) { 0 } else { 1 }
   }
 
-  // A refusal prints nothing.
+  // A refusal prints nothing, and a shortfall is only given once the roster has been written.
   claim if fails { Console.print never called }
+  claim before io.report(_, _) { last Stdout.flush returned :done }
 
   source = read_source(file)
-  roster = roster_file.parse(source) catch e { fail refusals.bad_file(file, e.message) }
+  roster = parse_roster(file, source)
   kept = crews_to_keep(roster, options.kept)
   best = stagger.best(roster, kept) catch e {
     fail refusals.cannot_stagger(file, e, roster.cycle.days.size)
   }
 
-  Console.print(roster_file.with_offsets(source, roster, best.roster).trim_suffix("\n"))
-
-  // A roster that wasn't written gets no shortfall, and main reports the loss.
-  if Stdout.flush() is :failed(_) { return exit_output_lost }
+  print_roster(roster_file.with_offsets(source, roster, best.roster))
 
   proof gaps.no_shortfall_is_full_cover(best.roster)
   if best.shortfall == 0 { return exit_ok }
+
+  // A roster that wasn't written gets no shortfall. The flush in main then fails too, so main
+  // reports the loss and replaces this exit code.
+  if Stdout.flush() is :failed(_) { return exit_no }
   io.report(exit_no, "rota: the least shortfall is {best.shortfall}")
 }
 
