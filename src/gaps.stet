@@ -2,10 +2,9 @@
 import ./cycle { AnyDay, Duty, duty_at, max_days }
 import ./needs { Need, Needs, Weekday }
 import ./roster { Day, Roster }
+import ./slots { day_at, shift_at, shifts, slot_for, slots_per_day }
 
 part proofs/gaps
-
-pub const shifts: [Duty; 3] = [:early, :late, :night]
 
 pub data Gap { day: Day, shift: Duty, crews: Int, need: Need }
 
@@ -31,38 +30,35 @@ pub spec fn is_always_covered(roster: Roster) -> Bool {
   every day: AnyDay { is_covered_on(day, roster) }
 }
 
-// A shift's position among those of the span, by date and then E, L, N.
-pub spec fn place(day: Int, shift: Duty) -> Int { 3 * day + Int(shift) }
-
-// Whether `gaps` has just the gaps at the places from 0 up to `end`, once each and in order, with
+// Whether `gaps` has just the gaps in the slots from 0 up to `end`, once each and in order, with
 // their true numbers.
 pub spec fn lists_gaps(gaps: [Gap], roster: Roster, end: Int) -> Bool {
   every gap in gaps {
-    0 <= place(gap.day, gap.shift) < end
+    0 <= slot_for(gap.day, gap.shift) < end
       and is_short(roster, gap.shift, gap.day)
       and gap.crews == crews_at(roster, gap.shift, gap.day)
       and gap.need == need_at(roster, gap.shift, gap.day)
   }
     and every at in 1..gaps.size {
-      place(gaps[at - 1].day, gaps[at - 1].shift) < place(gaps[at].day, gaps[at].shift)
+      slot_for(gaps[at - 1].day, gaps[at - 1].shift) < slot_for(gaps[at].day, gaps[at].shift)
     }
     and every day in 0..end {
       every shift: Duty {
-        if place(day, shift) < end and is_short(roster, shift, day) {
+        if slot_for(day, shift) < end and is_short(roster, shift, day) {
           gaps.any(gap => gap.day == day and gap.shift == shift)
         }
       }
     }
 }
 
-// The number of crews that are missing at a place.
-pub spec fn missing_at(roster: Roster, at: Int) -> Int {
-  shift = shifts[at.floor_mod(3)]
-  max(need_at(roster, shift, at.floor_div(3)) - crews_at(roster, shift, at.floor_div(3)), 0)
+// The number of crews that are missing in a slot.
+pub spec fn missing_at(roster: Roster, slot: Int) -> Int {
+  shift = shift_at(slot)
+  max(need_at(roster, shift, day_at(slot)) - crews_at(roster, shift, day_at(slot)), 0)
 }
 
 pub spec fn shortfall(roster: Roster) -> Int {
-  range_list(0, 3 * span(roster)).sum(at => missing_at(roster, at))
+  range_list(0, slots_per_day * span(roster)).sum(slot => missing_at(roster, slot))
 }
 
 pub spec fn is_same_all_week(needs: Needs, shift: Duty) -> Bool {
@@ -115,20 +111,20 @@ pub fn span(roster: Roster) -> Int {
 // Returns the gaps in the span, by date and then by shift.
 pub fn find(roster: Roster) -> List<Gap> {
   require span(roster) <= max_days
-  claim lists_gaps(result, roster, 3 * span(roster))
+  claim lists_gaps(result, roster, slots_per_day * span(roster))
   claim result.is_empty() == is_always_covered(roster)
   claim result.sum(gap => gap.need - gap.crews) == shortfall(roster)
 
   var found = List<Gap>()
   for day in 0..span(roster) {
-    invariant lists_gaps(found, roster, 3 * day)
+    invariant lists_gaps(found, roster, slots_per_day * day)
     invariant found.sum(gap => gap.need - gap.crews)
-      == range_list(0, 3 * day).sum(each => missing_at(roster, each))
+      == range_list(0, slots_per_day * day).sum(each => missing_at(roster, each))
 
     for at, shift in shifts {
-      invariant lists_gaps(found, roster, 3 * day + at)
+      invariant lists_gaps(found, roster, slots_per_day * day + at)
       invariant found.sum(gap => gap.need - gap.crews)
-        == range_list(0, 3 * day + at).sum(each => missing_at(roster, each))
+        == range_list(0, slots_per_day * day + at).sum(each => missing_at(roster, each))
 
       if gap_on(roster, shift, day) is some(gap) { found.push(gap) }
     }

@@ -5,7 +5,7 @@ part proofs/repeats
 // A group of `width` items that comes `times` times in a row.
 pub data Repeat { width: Int, times: Int }
 
-// Whether `count` items from `start` on each come again `width` places later.
+// Whether `count` items from `start` on each come again `width` positions later.
 pub spec fn come_again<T: Exact>(items: [T], start: Int, count: Int, width: Int) -> Bool {
   0 <= start
     and 0 <= width
@@ -33,7 +33,7 @@ pub spec fn is_as_good(best: Repeat?, width: Int, times: Int) -> Bool {
   lead > 0 or (lead == 0 and repeat.width <= width)
 }
 
-// The repeat that starts at a place, or just the item there if none does.
+// The repeat that starts at a position, or just the item there if none does.
 pub data Piece { start: Size, repeat: Repeat? }
 
 pub spec fn end_of(pieces: [Piece]) -> Int {
@@ -42,10 +42,10 @@ pub spec fn end_of(pieces: [Piece]) -> Int {
 }
 
 // The groups whose width is at least `least` and under twice that. A pair is two copies of a group
-// side by side, and no pair in this band starts between the current place and `next_pair`.
+// side by side, and no pair in this band starts between the current position and `next_pair`.
 type Band { least: Size, next_pair: Int }
 
-// Cuts the items into pieces from left to right, taking the best repeat at each place.
+// Cuts the items into pieces from left to right, taking the best repeat at each position.
 pub fn split<T: Equal + Copy>(items: [T]) -> List<Piece> {
   claim end_of(result) == items.size
   claim every at, piece in result { piece.start == end_of(result[..at]) }
@@ -77,9 +77,9 @@ fn bands_up_to(widest: Size) -> List<Band> {
   bands
 }
 
-// Searching all that's left at each place would take quadratic time, so this only looks as far as
-// the widest pair here could reach. Any repeat starts with a pair whose group is a third of it or
-// more.
+// Searching all that's left at each position would take quadratic time, so this only looks as far
+// as the widest pair here could reach. Any repeat starts with a pair whose group is a third of it
+// or more.
 fn repeat_at<T: Equal + Copy>(items: [T], at: Size, edit bands: List<Band>) -> Repeat? {
   proved require at < items.size,
     cover(bands, items.size / 2),
@@ -117,7 +117,7 @@ fn Band.catch_up<T: Equal + Copy>(edit self, items: [T], at: Size) {
 fn first_pair<T: Equal + Copy>(items: [T], at: Size, least: Size) -> Int {
   claim at <= result and has_no_pair(items, at, result, least)
 
-  // The first copy of such a pair reaches `middle`. So compare that place with the one that's a
+  // The first copy of such a pair reaches `middle`. So compare that position with the one that's a
   // group's width on, and see whether the matches ahead and behind make up a whole group.
   middle = at + least
   if middle + least > items.size { return middle }
@@ -139,7 +139,7 @@ fn first_pair<T: Equal + Copy>(items: [T], at: Size, least: Size) -> Int {
   first
 }
 
-// For each place from `middle` to `last`, returns how many items just before it match those just
+// For each position from `middle` to `last`, returns how many items just before it match those just
 // before `middle`, looking back as far as `from`.
 fn match_sizes_behind<T: Equal + Copy>(
   items: [T],
@@ -188,8 +188,8 @@ fn leading_repeat<T: Equal>(items: [T]) -> Repeat? {
   best
 }
 
-// For each place, including the end, returns how many items from there on match those at the front.
-// This is the Z algorithm, which takes linear time.
+// For each position, including the end, returns how many items from there on match those at the
+// front. This is the Z algorithm, which takes linear time.
 fn match_sizes<T: Equal>(items: [T]) -> List<Int> {
   claim result.size == items.size + 1
   claim every at in 1..result.size { is_match(items, at, result[at]) }

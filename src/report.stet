@@ -6,6 +6,7 @@ import ./gaps { Gap }
 import ./rests { Rest, is_rested_after }
 import ./roster { Roster, Rules }
 import ./runs { LongRuns, Run, works_for }
+import ./slots { slots_per_day }
 
 part proofs/report
 
@@ -73,7 +74,9 @@ fn broken_limits(cycle: Cycle, rules: Rules) -> List<Text> {
 // A roster that needs nothing has no span, so its cycle may run past the year 9999.
 fn find_gaps(roster: Roster) -> List<Gap> {
   claim if succeeds { result.is_empty() == gaps.is_always_covered(roster) }
-  claim if succeeds { gaps.lists_gaps(result, roster, 3 * gaps.span(roster)) }
+  claim if succeeds {
+    gaps.lists_gaps(result, roster, slots_per_day * gaps.span(roster))
+  }
 
   // It's refused exactly when there's a need and the span's last date is past the year 9999.
   claim fails

@@ -152,12 +152,12 @@ table LineEnd         | chars: Str {
 }
 
 test "however a line ends, the next is read or the file is refused there" (
-  place: u8,
+  position: u8,
   has_comment: Bool,
 ) {
   end = each(LineEnd.all)
   lines = "{full}\ncrew B 1\ncrew C 2".lines().map(line => "{line}")
-  count = 1 + Int(place) % (lines.size - 1)
+  count = 1 + Int(position) % (lines.size - 1)
   before = lines[..count].join("\n") + if has_comment { " # note" } else { "" }
   source = "{before}{end.chars}{lines[count..].join("\n")}"
 

@@ -1,8 +1,9 @@
 // Moves a roster's crews to the offsets that cover its needs best.
 import ./cycle { duty_at }
-import ./gaps { crews_at, missing_at, need_at, shifts, shortfall }
+import ./gaps { crews_at, missing_at, need_at, shortfall }
 import ./roster { Crew, Roster }
 import ./search { Puzzle, cost_at, wins_tie }
+import ./slots { day_at, day_of, shift_at, shift_of, slots_per_day }
 
 part proofs/stagger
 
@@ -106,8 +107,8 @@ pub fn best(roster: Roster, kept: Kept) -> Staggered {
   Staggered { roster: moved, shortfall: answer.shortfall }
 }
 
-// The slots are the cycle's shifts, by day and then E, L, N. The kept crews are already counted in
-// the costs, so the puzzle is only about the others.
+// The puzzle has the slots of one turn of the cycle. The kept crews are already counted in the
+// costs, so the puzzle is only about the others.
 fn puzzle_for(roster: Roster, kept: Kept) -> Puzzle {
   proved require roster.cycle.days.size <= max_cycle_days
   claim stands_for(result, roster, kept)
@@ -117,23 +118,27 @@ fn puzzle_for(roster: Roster, kept: Kept) -> Puzzle {
     .filter(crew => not kept.has(crew.name))
     .map(crew => u8(crew.offset.floor_mod(size)))
   staying = Roster { ..roster, crews: roster.crews.filter(crew => kept.has(crew.name)) }
-  present = List.filled_by(3 * size, slot => staying.crews_on(shifts[slot % 3], slot / 3))
-  prove every slot in 0..3 * size {
+  present =
+    List.filled_by(slots_per_day * size, slot => staying.crews_on(shift_of(slot), day_of(slot)))
+  prove every slot in 0..slots_per_day * size {
     present[slot] == working(roster, only_kept(roster.crews, kept), slot)
   } by {
     count_same(
       staying.crews,
-      crew => duty_at(staying.cycle, crew.offset + slot / 3) == shifts[slot % 3],
+      crew => duty_at(staying.cycle, crew.offset + day_of(slot)) == shift_of(slot),
       crew => works_slot(roster, crew.offset, slot),
     )
   }
 
   works = List.filled_by(size, offset => {
-    List.filled_by(3 * size, slot => roster.cycle.duty_on(offset + slot / 3) == shifts[slot % 3])
+    List.filled_by(
+      slots_per_day * size,
+      slot => roster.cycle.duty_on(offset + day_of(slot)) == shift_of(slot),
+    )
   })
 
   costs = List.filled_by(homes.size + 1, extra => {
-    List.filled_by(3 * size, slot => slot_cost(roster, slot, present[slot] + extra))
+    List.filled_by(slots_per_day * size, slot => slot_cost(roster, slot, present[slot] + extra))
   })
 
   Puzzle { works, costs, homes }
@@ -148,7 +153,7 @@ fn slot_cost(roster: Roster, slot: Size, crews: Size) -> u16 {
   for turn in 0..gaps.span(roster) / size {
     invariant missing == range_list(0, turn).sum(each => missing_in_turn(roster, slot, crews, each))
 
-    missing += max(gaps.need_on(roster, shifts[slot % 3], slot / 3 + turn * size) - crews, 0)
+    missing += max(gaps.need_on(roster, shift_of(slot), day_of(slot) + turn * size) - crews, 0)
   }
 
   u16(missing)
@@ -165,20 +170,20 @@ fn following(plan: [u8], roster: Roster, kept: Kept) -> List<Crew> {
     is_left_or_moved(crew, result[at], roster.cycle.days.size)
   }
 
-  var crews = List<Crew>(), placed = 0
+  var crews = List<Crew>(), assigned = 0
   for at, crew in roster.crews {
     invariant changes_only_offsets(roster.crews[..at], kept, crews)
-    invariant placed == roster.crews[..at].count(each => not kept.has(each.name))
-      and placed <= plan.size
-    invariant remainders(crews, kept, roster.cycle.days.size) == plan[..placed]
+    invariant assigned == roster.crews[..at].count(each => not kept.has(each.name))
+      and assigned <= plan.size
+    invariant remainders(crews, kept, roster.cycle.days.size) == plan[..assigned]
     invariant every done in 0..at {
       is_left_or_moved(roster.crews[done], crews[done], roster.cycle.days.size)
     }
 
     var offset = crew.offset
     if not kept.has(crew.name) {
-      if plan[placed] != offset.floor_mod(roster.cycle.days.size) { offset = plan[placed] }
-      placed += 1
+      if plan[assigned] != offset.floor_mod(roster.cycle.days.size) { offset = plan[assigned] }
+      assigned += 1
     }
 
     crews.push(Crew { ..crew, offset })

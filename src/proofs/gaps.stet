@@ -23,7 +23,7 @@ proof fn shortage_comes_round(roster: Roster, shift: Duty, day: Int) {
 
 // No day is ever short exactly when the span has no gap.
 proof fn span_decides(roster: Roster, found: [Gap]) {
-  require lists_gaps(found, roster, 3 * span(roster))
+  require lists_gaps(found, roster, slots_per_day * span(roster))
   claim found.is_empty() == is_always_covered(roster)
 
   if found.first() is some(gap) {
@@ -43,14 +43,14 @@ pub proof fn no_shortfall_is_full_cover(roster: Roster) {
   claim shortfall(roster) >= 0
   claim (shortfall(roster) == 0) == is_always_covered(roster)
 
-  places = range_list(0, 3 * span(roster))
-  if places.first_where(at => missing_at(roster, at) > 0) is some(at) {
-    prove is_short(roster, shifts[at.floor_mod(3)], at.floor_div(3))
+  all_slots = range_list(0, slots_per_day * span(roster))
+  if all_slots.first_where(slot => missing_at(roster, slot) > 0) is some(slot) {
+    prove is_short(roster, shift_at(slot), day_at(slot))
   } else {
     prove every day in 0..span(roster) {
       every shift: Duty { not is_short(roster, shift, day) }
     } by {
-      prove if shift != :rest { missing_at(roster, places[place(day, shift)]) == 0 }
+      prove if shift != :rest { missing_at(roster, all_slots[slot_for(day, shift)]) == 0 }
     }
 
     span_decides(roster, [])

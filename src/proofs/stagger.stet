@@ -1,8 +1,8 @@
 part of stagger
 
 spec fn missing_in_turn(roster: Roster, slot: Int, crews: Int, turn: Int) -> Int {
-  day = slot.floor_div(3) + turn * roster.cycle.days.size
-  max(need_at(roster, shifts[slot.floor_mod(3)], day) - crews, 0)
+  day = day_at(slot) + turn * roster.cycle.days.size
+  max(need_at(roster, shift_at(slot), day) - crews, 0)
 }
 
 spec fn turns(roster: Roster) -> Int { gaps.span(roster) / roster.cycle.days.size }
@@ -12,7 +12,7 @@ spec fn slot_shortfall(roster: Roster, slot: Int, crews: Int) -> Int {
 }
 
 spec fn works_slot(roster: Roster, offset: Int, slot: Int) -> Bool {
-  duty_at(roster.cycle, offset + slot.floor_div(3)) == shifts[slot.floor_mod(3)]
+  duty_at(roster.cycle, offset + day_at(slot)) == shift_at(slot)
 }
 
 spec fn working(roster: Roster, crews: [Crew], slot: Int) -> Int {
@@ -25,14 +25,14 @@ spec fn stands_for(puzzle: Puzzle, roster: Roster, kept: Kept) -> Bool {
   size = roster.cycle.days.size
   puzzle.homes == remainders(roster.crews, kept, size)
     and puzzle.works.size == size
-    and puzzle.costs[0].size == 3 * size
+    and puzzle.costs[0].size == slots_per_day * size
     and every offset in 0..size {
-      every slot in 0..3 * size {
+      every slot in 0..slots_per_day * size {
         puzzle.works_at(offset, slot) == works_slot(roster, offset, slot)
       }
     }
     and every extra in 0..puzzle.costs.size {
-      every slot in 0..3 * size {
+      every slot in 0..slots_per_day * size {
         cost_at(puzzle.costs, extra, slot) == slot_shortfall(
           roster,
           slot,
@@ -61,7 +61,7 @@ proof fn crews_are_kept_or_planned(
   crews: [Crew],
   slot: Int,
 ) {
-  require stands_for(puzzle, roster, kept), 0 <= slot < 3 * roster.cycle.days.size
+  require stands_for(puzzle, roster, kept), 0 <= slot < slots_per_day * roster.cycle.days.size
   decreases crews.size
   claim working(roster, crews, slot)
     == working(roster, only_kept(crews, kept), slot)
@@ -69,7 +69,7 @@ proof fn crews_are_kept_or_planned(
 
   if crews.last() is some(crew) {
     crews_are_kept_or_planned(puzzle, roster, kept, crews[..crews.size - 1], slot)
-    cycle.turns_are_ignored(roster.cycle, crew.offset, slot.floor_div(3))
+    cycle.turns_are_ignored(roster.cycle, crew.offset, day_at(slot))
     prove puzzle.works_at(remainder(crew, roster.cycle.days.size), slot)
       == works_slot(roster, crew.offset, slot)
   }
@@ -120,15 +120,16 @@ proof fn slot_has_shortfall(roster: Roster, other: Roster, kept: Kept, slot: Int
   require is_allowed(roster, kept, other)
   claim slot_shortfall(roster, slot, working(roster, other.crews, slot))
     == range_list(0, turns(roster))
-      .sum(turn => missing_at(other, slot + turn * (3 * roster.cycle.days.size)))
+      .sum(turn => missing_at(other, slot + turn * (slots_per_day * roster.cycle.days.size)))
 
   size = roster.cycle.days.size
   crews = working(roster, other.crews, slot)
-  prove crews == crews_at(other, shifts[slot.floor_mod(3)], slot.floor_div(3))
+  prove crews == crews_at(other, shift_at(slot), day_at(slot))
   prove every turn in 0..turns(roster) {
-    missing_in_turn(roster, slot, crews, turn) == missing_at(other, slot + turn * (3 * size))
+    missing_in_turn(roster, slot, crews, turn)
+      == missing_at(other, slot + turn * (slots_per_day * size))
   } by {
-    gaps.crews_come_round(other, shifts[slot.floor_mod(3)], slot.floor_div(3), turn)
+    gaps.crews_come_round(other, shift_at(slot), day_at(slot), turn)
   }
 }
 
@@ -142,9 +143,9 @@ proof fn puzzle_has_shortfall(puzzle: Puzzle, roster: Roster, kept: Kept, other:
   plan = remainders(other.crews, kept, size)
   kept_crews_are_the_same(roster.crews, kept, other.crews, size)
   prove gaps.span(other) == gaps.span(roster)
-  prove every slot in 0..3 * size {
-    cost_at(puzzle.costs, puzzle.working(plan, slot), slot)
-      == range_list(0, turns(roster)).sum(turn => missing_at(other, slot + turn * (3 * size)))
+  prove every slot in 0..slots_per_day * size {
+    cost_at(puzzle.costs, puzzle.working(plan, slot), slot) == range_list(0, turns(roster))
+      .sum(turn => missing_at(other, slot + turn * (slots_per_day * size)))
   } by {
     crews_are_kept_or_planned(puzzle, roster, kept, other.crews, slot)
     slot_has_shortfall(roster, other, kept, slot)
@@ -152,7 +153,7 @@ proof fn puzzle_has_shortfall(puzzle: Puzzle, roster: Roster, kept: Kept, other:
 
   sum_by_columns(
     turns(roster),
-    3 * size,
+    slots_per_day * size,
     at => missing_at(other, at),
     slot => cost_at(puzzle.costs, puzzle.working(plan, slot), slot),
   )
