@@ -7,6 +7,12 @@ part proofs/picks
 // Each holds the value as it was typed.
 pub type BadPick = unknown_name(value: Text) | unknown_places(value: Text) | names_only(value: Text)
 
+// Some crews' indexes, from `start` up to but not including `end`. The crew at place 1 has index 0.
+type Indexes { start: Int, end: Int }
+
+fn Indexes.only(index: Int) -> Indexes { Indexes { start: index, end: index + 1 } }
+fn Indexes.at(range: Places) -> Indexes { Indexes { start: range.first - 1, end: range.last } }
+
 // The indexes of the crews that a value picks. There are none if it's refused.
 pub spec fn meaning(crews: [Crew], value: Str) -> [Int] {
   claim every index in result { 0 <= index < crews.size }
@@ -29,8 +35,8 @@ pub spec fn name_clashes(crews: [Crew], index: Int) -> Bool {
   not placed.is_empty() and placed != [index]
 }
 
-pub spec fn read_as_places(value: Str, crews: Int) -> [Int] {
-  found = places.parse(value, crews) else return []
+pub spec fn read_as_places(value: Str, crew_count: Int) -> [Int] {
+  found = places.parse(value, crew_count) else return []
   range_list(found.first - 1, found.last)
 }
 
@@ -53,18 +59,18 @@ pub spec fn all_meant(crews: [Crew], values: [Text]) -> [Int] {
   all_meant(crews, values[..values.size - 1]) + meaning(crews, last)
 }
 
-pub spec fn without_repeats(indexes: [Int]) -> [Int] {
+pub spec fn first_occurrences(indexes: [Int]) -> [Int] {
   claim every index in indexes { result.has(index) }
   claim every index in result { indexes.has(index) }
   claim result.all_distinct(index => index)
 
   last = indexes.last() else return []
-  earlier = without_repeats(indexes[..indexes.size - 1])
+  earlier = first_occurrences(indexes[..indexes.size - 1])
   if earlier.has(last) { earlier } else { earlier + [last] }
 }
 
 pub spec fn as_first_picked(crews: [Crew], values: [Text]) -> [Crew] {
-  without_repeats(all_meant(crews, values)).map(index => crews[index])
+  first_occurrences(all_meant(crews, values)).map(index => crews[index])
 }
 
 pub spec fn are_valid(crews: [Crew], values: [Text]) -> Bool {
@@ -81,13 +87,13 @@ pub fn choose(crews: [Crew], values: [Text]) -> List<Crew> {
   var chosen = List<Int>(), is_chosen = List.filled(crews.size, false)
   for at, value in values {
     invariant are_valid(crews, values[..at])
-    invariant chosen == without_repeats(all_meant(crews, values[..at]))
+    invariant chosen == first_occurrences(all_meant(crews, values[..at]))
     invariant every each in 0..crews.size { is_chosen[each] == chosen.has(each) }
 
     picked = resolve(value, listed.get(crew_key(value)), crews.size, is_names_only)
-    for index in picked.first - 1..picked.last {
+    for index in picked.start..picked.end {
       invariant chosen
-        == without_repeats(all_meant(crews, values[..at]) + range_list(picked.first - 1, index))
+        == first_occurrences(all_meant(crews, values[..at]) + range_list(picked.start, index))
       invariant every each in 0..crews.size { is_chosen[each] == chosen.has(each) }
 
       if not is_chosen[index] { chosen.push(index) }
@@ -115,19 +121,21 @@ fn has_clashing_name(crews: [Crew]) -> Bool {
 
   for index, crew in crews {
     spelled = places.parse(crew_key(crew.name), crews.size) else continue
-    if spelled != Places.of_index(index) { return true }
+    if Indexes.at(spelled) != Indexes.only(index) { return true }
   }
 
   false
 }
 
-fn resolve(value: Str, named: Int?, crews: Size, is_names_only: Bool) -> Places {
-  spec meant = name_or_places(named, read_as_places(value, crews), is_names_only)
+// `named` is the index of the crew that has the value as its name, if any does.
+fn resolve(value: Str, named: Int?, crew_count: Size, is_names_only: Bool) -> Indexes {
+  spec meant = name_or_places(named, read_as_places(value, crew_count), is_names_only)
   claim succeeds == not meant.is_empty()
-  claim if succeeds { range_list(result.first - 1, result.last) == meant }
+  claim if succeeds { range_list(result.start, result.end) == meant }
 
-  if named is some(index) { return Places.of_index(index) }
+  if named is some(index) { return Indexes.only(index) }
   if not places.is_numeric(value) { fail BadPick.unknown_name(value) }
   if is_names_only { fail BadPick.names_only(value) }
-  places.parse(value, crews) else fail BadPick.unknown_places(value)
+  range = places.parse(value, crew_count) else fail BadPick.unknown_places(value)
+  Indexes.at(range)
 }

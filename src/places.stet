@@ -3,8 +3,6 @@
 // Both ends are included.
 pub data Places { first: Int, last: Int }
 
-pub fn Places.of_index(index: Int) -> Places { Places { first: index + 1, last: index + 1 } }
-
 // Whether the text is a number that's both `first` and `last`, or the two with a hyphen between.
 pub spec fn spells(text: [u8], first: Int, last: Int) -> Bool {
   (spells_number(text, first) and last == first) or any at in 0..text.size {
@@ -18,14 +16,14 @@ pub spec fn spells_number(text: [u8], number: Int) -> Bool {
     and every at in 0..text.size { '0' <= text[at] <= '9' }
 }
 
-// Returns none unless the text gives places that a roster of `crews` has, running forward.
-pub fn parse(text: Str, crews: Int) -> Places? {
+// Returns none unless the text gives places that a roster of that many crews has, running forward.
+pub fn parse(text: Str, crew_count: Int) -> Places? {
   claim if result is some(found) {
-    spells(text.bytes, found.first, found.last) and 1 <= found.first <= found.last <= crews
+    spells(text.bytes, found.first, found.last) and 1 <= found.first <= found.last <= crew_count
   }
 
-  claim every low in 1..=crews {
-    every high in low..=crews {
+  claim every low in 1..=crew_count {
+    every high in low..=crew_count {
       if spells(text.bytes, low, high) { result == Places { first: low, last: high } }
     }
   }
@@ -33,7 +31,7 @@ pub fn parse(text: Str, crews: Int) -> Places? {
   (from, to) = text.cut('-')
   first = try from.parse_digits(10)
   last = try (to else from).parse_digits(10)
-  if 1 <= first <= last <= crews { Places { first, last } } else { none }
+  if 1 <= first <= last <= crew_count { Places { first, last } } else { none }
 }
 
 // Whether the text is written as a place or a range, however large its numbers are.

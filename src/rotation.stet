@@ -26,8 +26,8 @@ pub fn find_start(first: Cycle, second: Cycle) -> Int? {
     every skipped: Int { not is_shifted(first, second, skipped) }
   }
 
-  a = without_repeats(first)
-  b = without_repeats(second)
+  a = shortest_cycle(first)
+  b = shortest_cycle(second)
   prove every skipped: Int {
     is_shifted(first, second, skipped) == is_shifted(a, b, skipped)
   }
@@ -70,7 +70,7 @@ pub fn standardize(cycle: Cycle) -> Standard {
   claim is_earliest_start(cycle, result.cycle, result.skipped)
   claim is_standard(result.cycle)
 
-  shortest = without_repeats(cycle)
+  shortest = shortest_cycle(cycle)
   skipped = alphabetical_start(shortest)
   turned = starting_at(shortest, skipped)
   proof turning_makes_standard(shortest, turned, skipped)
@@ -148,7 +148,7 @@ fn starting_at(cycle: Cycle, skipped: Size) -> Cycle {
 }
 
 // Returns the shortest cycle that gives the same calendar, such as E R for E R E R.
-fn without_repeats(cycle: Cycle) -> Cycle {
+fn shortest_cycle(cycle: Cycle) -> Cycle {
   claim is_shifted(cycle, result, 0)
   claim has_no_repeats(result), result.days.size <= cycle.days.size
 

@@ -63,7 +63,7 @@ proof fn meant_is_picked(crews: [Crew], values: [Text], value: Text, index: Int)
 
   prove all_meant(crews, values).has(index)
 
-  indexes = without_repeats(all_meant(crews, values))
+  indexes = first_occurrences(all_meant(crews, values))
   prove indexes.find(index) is some(at) and as_first_picked(crews, values)[at] == crews[index]
 }
 
