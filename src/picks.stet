@@ -1,6 +1,7 @@
 // Works out which crews the values of --crew or --keep pick. Each is a name, a place or a range.
+import ./names { crew_key }
 import ./places { Places }
-import ./roster { Crew, crew_key }
+import ./roster { Crew }
 
 part proofs/picks
 

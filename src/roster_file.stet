@@ -4,11 +4,12 @@ import time { Date, TimeOfDay }
 import unicode
 import ./compact
 import ./cycle { Cycle, Duty }
+import ./names { crew_key }
 import ./needs { Need, Needs, Weekday, weekday_names }
 import ./pattern
 import ./rest_notation { spells_minutes }
 import ./rests { Hours, MinuteOfDay, ShiftTimes }
-import ./roster { Crew, Roster, Rules, crew_key, is_standardized }
+import ./roster { Crew, Roster, Rules, is_standardized }
 import ./runs { DayLimit }
 
 // What's wrong with a roster file, and where.
