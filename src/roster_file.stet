@@ -1,51 +1,20 @@
 // Reads a roster file. Each line has a keyword and its values, and # begins a comment.
-import scan
-import time { Date, TimeOfDay }
-import unicode
+import time { Date }
 import ./compact
 import ./cycle { Cycle, Duty }
 import ./names { crew_key }
 import ./needs { Need, Needs, Weekday, weekday_names }
 import ./pattern
-import ./rest_notation { spells_minutes }
-import ./rests { Hours, MinuteOfDay, ShiftTimes }
+import ./rests { ShiftTimes }
 import ./roster { Crew, Roster, Rules, is_standardized }
+import ./roster_lines { Line, Word, split_lines }
+import ./roster_values {
+  parse_day_limit, parse_hours, parse_need, parse_rest_limit, parse_weekdays,
+}
 import ./runs { DayLimit }
 
 // What's wrong with a roster file, and where.
 pub data Mistake { message: Text }
-
-const byte_order_mark = "\u{feff}"
-const blanks = ascii_set(" \t\r")
-const word_ends = ascii_set(" \t\r\n#")
-
-// A word, and its byte offset in the file.
-type Word { text: Str, offset: Size }
-
-fn Word.end(self) -> Int { @offset + @text.size }
-
-type Line { keyword: Word, values: List<Word> }
-
-// Returns the lines that have any words outside a comment.
-fn split_lines(source: Str) -> List<Line> {
-  var input = scan.new(source), lines = List<Line>()
-  _ = input.eat(byte_order_mark)
-  while not input.is_at_end() {
-    var words = List<Word>()
-    loop {
-      input.skip_while(blanks)
-      offset = input.offset()
-      if input.eat_until_one_of(word_ends).is_empty() { break }
-      words.push(Word { text: source[offset..input.offset()], offset })
-    }
-
-    if words is [keyword, ..] { lines.push(Line { keyword, values: words[1..] }) }
-    _ = input.eat_until('\n')
-    _ = input.eat("\n")
-  }
-
-  lines
-}
 
 // What the lines so far have said.
 type Draft {
@@ -75,24 +44,12 @@ pub fn parse_with_rules(source: Str) -> (Roster, Rules) {
 
 fn read_draft(source: Str) -> Draft {
   var draft = Draft { source }
-  draft.check_line_ends()
+  if roster_lines.find_stray_break(source) is some(offset) {
+    fail draft.mistake(offset, "a line has to end with LF or CR LF")
+  }
+
   for line in split_lines(source) { draft.read_line(line) }
   draft
-}
-
-// Editors differ on whether the other line breaks begin a new line, so there's no telling whether
-// the text after one is a setting or part of a comment.
-fn Draft.check_line_ends(self) {
-  var other_break: Size? = none
-  for (offset, c) in unicode.char_indices(@source) {
-    match c {
-      '\n' => other_break = none
-      '\r' | '\u{b}' | '\u{c}' | '\u{85}' | '\u{2028}' | '\u{2029}' => other_break = offset
-      else => if other_break is some(at) and not c.is_space() {
-        fail @mistake(at, "a line has to end with LF or CR LF")
-      }
-    }
-  }
 }
 
 fn Draft.roster(self) -> Roster {
@@ -177,20 +134,6 @@ fn Draft.ask_for(edit self, need: Need, duty: Duty, weekday: Weekday, word: Word
   @needs[(duty, weekday)] = need
 }
 
-fn parse_need(text: Str) -> Need? { Need.of(try text.parse_digits(10)) }
-
-// Reads a day, or a range that may wrap past Sunday.
-fn parse_weekdays(text: Str) -> List<Weekday>? {
-  (from, to) = text.cut('-')
-  first = try parse_weekday(from)
-  last = try parse_weekday(to else from)
-  List<Weekday>.filled_by((last - first).floor_mod(7) + 1, later => (first + later) % 7)
-}
-
-fn parse_weekday(text: Str) -> Weekday? {
-  try weekday_names.find_where(name => name.equals_no_case_ascii(text))
-}
-
 fn Draft.shift_named(self, letter: Word) -> Duty {
   Duty.all.first_where(each => each != :rest and each.symbol() == letter.text.upper_ascii())
     else fail @mistake(letter.offset, "expected E, L or N")
@@ -203,20 +146,6 @@ fn Draft.read_shift(edit self, line: Line) {
   @times[duty] = parse_hours(span.text) else fail @mistake(span.offset, "expected HH:MM-HH:MM")
 }
 
-fn parse_hours(text: Str) -> Hours? {
-  (start, some(end)) = text.cut('-') else return none
-  Hours {
-    start: try parse_minute(start),
-    end: if end == "24:00" { 0 } else { try parse_minute(end) },
-  }
-}
-
-fn parse_minute(text: Str) -> MinuteOfDay? {
-  if text.size != "HH:MM".size { return none }
-  clock = try TimeOfDay.parse(text)
-  clock.hour * 60 + clock.minute
-}
-
 // The unit is required, or an office that meant 11 hours could be checked against 11 minutes.
 fn Draft.read_min_rest(edit self, line: Line) {
   [word] = line.values else fail @wrong_form(line, "min-rest 11h")
@@ -225,28 +154,11 @@ fn Draft.read_min_rest(edit self, line: Line) {
     else fail @mistake(word.offset, "expected a time with its unit, such as 11h, 11h30m or 690m")
 }
 
-fn parse_rest_limit(text: Str) -> Int? {
-  // A limit is read as just what it spells, and is refused only if it spells nothing that fits.
-  claim if result is some(total) { spells_minutes(text.bytes, total) }
-  claim every total in 0..=Int.max_value() {
-    if spells_minutes(text.bytes, total) { result == total }
-  }
-
-  (before, some(after)) = text.cut('h') else return parse_whole_minutes(text)
-  hours = try before.parse_digits(10)
-  minutes = if after.is_empty() { 0 } else { try parse_whole_minutes(after) }
-  Int.of(60 * i128(hours) + minutes)
-}
-
-fn parse_whole_minutes(text: Str) -> Int? { (try text.strip_suffix("m")).parse_digits(10) }
-
 fn Draft.read_max_run(edit self, line: Line) {
   [word] = line.values else fail @wrong_form(line, "max-run 6")
   @only_once(line, "max-run")
   @max_run = parse_day_limit(word.text) else fail @mistake(word.offset, "expected 1 or more days")
 }
-
-fn parse_day_limit(text: Str) -> DayLimit? { DayLimit.of(try text.to_int()) }
 
 fn Draft.only_once(edit self, line: Line, setting: Str) {
   if not @given.add(setting) { fail @given_twice(line, setting) }
@@ -261,8 +173,7 @@ fn Draft.wrong_form(self, line: Line, example: Str) -> Mistake {
 }
 
 fn Draft.mistake(self, offset: Size, problem: Str) -> Mistake {
-  seen = @source[..offset].trim_prefix(byte_order_mark)
-  at = scan.position(seen, seen.size)
+  at = roster_lines.position(@source, offset)
   Mistake { message: "line {at.line}, column {at.column}: {problem}" }
 }
 
