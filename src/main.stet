@@ -12,6 +12,7 @@ import ./picks
 import ./refusals
 import ./report
 import ./roster { Crew, Roster }
+import ./roster_edits
 import ./roster_file
 import ./rotation
 import ./stagger { Kept }
@@ -174,11 +175,11 @@ fn print_roster(text: Str) { Console.print(text.trim_suffix("\n")) }
 fn run_rewrite(file: cli.FileOrDash) -> u8 {
   // What's printed is the text that was read back, byte for byte.
   claim if succeeds {
-    last roster_file.standardize returned text and io.printed() == text.bytes
+    last roster_edits.standardize returned text and io.printed() == text.bytes
   }
 
   source = read_source(file)
-  rewritten = roster_file.standardize(source) catch e { fail refusals.bad_file(file, e.message) }
+  rewritten = roster_edits.standardize(source) catch e { fail refusals.bad_file(file, e.message) }
   print_roster(rewritten)
   exit_ok
 }
@@ -212,7 +213,7 @@ fn run_stagger(file: cli.FileOrDash, options: StaggerOptions) -> u8 {
     last read_source returned given
       and last crews_to_keep returned held
       and last stagger.best returned chosen
-      and last roster_file.with_offsets returned text
+      and last roster_edits.with_offsets returned text
       and io.printed() == text.bytes
       and roster_file.parse(text) == chosen.roster
       and stagger.is_best(roster_file.parse(given), held, chosen.roster)
@@ -230,7 +231,7 @@ fn run_stagger(file: cli.FileOrDash, options: StaggerOptions) -> u8 {
     fail refusals.cannot_stagger(file, e, roster.cycle.days.size)
   }
 
-  print_roster(roster_file.with_offsets(source, roster, best.roster))
+  print_roster(roster_edits.with_offsets(source, roster, best.roster))
 
   proof gaps.no_shortfall_is_full_cover(best.roster)
   if best.shortfall == 0 { return exit_ok }

@@ -1,12 +1,11 @@
-// Reads a roster file. Each line has a keyword and its values, and # begins a comment.
+// Reads a roster file's settings, or says where the first mistake is.
 import time { Date }
-import ./compact
 import ./cycle { Cycle, Duty }
 import ./names { crew_key }
 import ./needs { Need, Needs, Weekday, weekday_names }
 import ./pattern
 import ./rests { ShiftTimes }
-import ./roster { Crew, Roster, Rules, is_standardized }
+import ./roster { Crew, Roster, Rules }
 import ./roster_lines { Line, Word, split_lines }
 import ./roster_values {
   parse_day_limit, parse_hours, parse_need, parse_rest_limit, parse_weekdays,
@@ -175,67 +174,4 @@ fn Draft.wrong_form(self, line: Line, example: Str) -> Mistake {
 fn Draft.mistake(self, offset: Size, problem: Str) -> Mistake {
   at = roster_lines.position(@source, offset)
   Mistake { message: "line {at.line}, column {at.column}: {problem}" }
-}
-
-// Returns the file with the standard pattern and offsets to match. All else stays as it was
-// written, but for a line break at the end if there was none.
-pub fn standardize(source: Str) -> Text {
-  // This rests on the check in `finished`, since the editing of the text isn't proved.
-  claim if succeeds {
-    is_standardized(parse(source), parse(result)) and result.ends_with("\n")
-  }
-
-  claim if parse(source) succeeds { succeeds }
-
-  roster = parse(source).standardized()
-  offsets = roster.crews.map(crew => some(crew.offset))
-  finished(edited(source, compact.write(roster.cycle), offsets), roster)
-}
-
-// Returns the file that `before` was read from, with the offsets that differ in `after`. All else
-// stays as it was written, but for a line break at the end if there was none.
-pub fn with_offsets(source: Str, before: Roster, after: Roster) -> Text {
-  // This rests on the check in `finished`, since the editing of the text isn't proved.
-  claim parse(result) == after and result.ends_with("\n")
-
-  offsets = List<Int?>.filled_by(after.crews.size, at => {
-    if after.crews[at] == before.crews[at] { none } else { after.crews[at].offset }
-  })
-
-  finished(edited(source, none, offsets), after)
-}
-
-// Ends an edited file with a line break, and checks that it reads as the roster that was meant.
-fn finished(take text: Text, roster: Roster) -> Text {
-  if not text.ends_with("\n") { text.add("\n") }
-
-  // Crews will work to this file, so a slip in the editing must never get out.
-  reread = parse(text) catch _ { panic("the rewritten roster can't be read") }
-  if reread != roster { panic("the rewritten roster reads back differently") }
-  text
-}
-
-// Puts a pattern, and an offset for each crew, in place of those in a valid file. Where none is
-// given, the file's own stays.
-fn edited(source: Str, new_pattern: Text?, offsets: [Int?]) -> Text {
-  var output = "", copied = 0, crews_seen = 0
-  for line in split_lines(source) {
-    last = line.values[line.values.size - 1]
-    match line.keyword.text {
-      "pattern" => {
-        written = new_pattern else continue
-        output.add("{source[copied..line.values[0].offset]}{written}")
-      }
-      "crew" => {
-        crews_seen += 1
-        offset = offsets[crews_seen - 1] else continue
-        output.add("{source[copied..last.offset]}{offset}")
-      }
-      else => continue
-    }
-
-    copied = last.end()
-  }
-
-  output + source[copied..]
 }
