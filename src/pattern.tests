@@ -1,4 +1,6 @@
-fn letters(text: Str) -> Text { parse(text).spelled_out().replace(" ", "") }
+import ./samples { word }
+
+fn letters(text: Str) -> Text { word(parse(text).days) }
 
 fn mistake(text: Str) -> Text {
   _ = parse(text) catch e { return "{e.column}: {e.message}" }
@@ -60,7 +62,7 @@ test "a pattern expands to the days that it was built from" (edits: [Edit; 7]) {
     }
   }
 
-  expect letters(text) == expected
+  expect parse(text).spelled_out() == expected.char_list().map(letter => "{letter}").join(" ")
 }
 
 type BlockDays = Int where 1 <= it <= 120
@@ -102,7 +104,7 @@ fn Style.sample(self, shape: Shape) -> Sample {
 
 test "groups beside and inside each other expand in any style" (shape: Shape, style: Style) {
   sample = style.sample(shape)
-  expect parse(sample.text).days.map(duty => u8(duty.letter)) == sample.days.bytes
+  expect letters(sample.text) == sample.days
 }
 
 test "a stray character is reported where it is" (shape: Shape, style: Style, position: u16) {

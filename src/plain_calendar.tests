@@ -1,14 +1,11 @@
 // A slow model of who works what on each date. It shares no logic with the program.
 import ./plain_dates
+import ./sample_rosters { roster_text }
 
 // A roster, and the dates to show of it, as plain_dates counts them.
 pub data Viewing { letters: Text, offsets: List<Int>, start: Int, from: Int?, days: Int? }
 
-pub fn Viewing.file(self) -> Text {
-  var file = "pattern {@letters}\nstart {plain_dates.text(@start)}\n"
-  for at, offset in @offsets { file.add("crew C{at} {offset}\n") }
-  file
-}
+pub fn Viewing.file(self) -> Text { roster_text(@letters, @offsets, plain_dates.text(@start)) }
 
 pub fn Viewing.options(self) -> Text {
   var options = ""

@@ -1,7 +1,9 @@
-// A slow model of needs and gaps, taken from the ticket's words. It shares no code with the
-// program.
+// A slow model of needs, gaps and the best offsets, as README.md describes them. It shares no logic
+// with the program.
 import ./cycle { Duty }
 import ./plain_dates
+import ./sample_rosters { roster_text }
+import ./samples { word }
 
 const weekdays: List<Text> = ["Mon", "Tue", "Wed", "Thu", "Fri", "Sat", "Sun"]
 
@@ -18,9 +20,7 @@ pub data Shortage { date: Int, letter: Text, crews: Int, need: Int }
 fn letter(shift: Int) -> Text { "ELN"[shift..shift + 1] }
 
 pub fn Depot.file(self) -> Text {
-  pattern = @days.map(duty => duty.symbol()).join("")
-  var file = "pattern {pattern}\nstart {plain_dates.text(@start)}\n"
-  for at, offset in @offsets { file.add("crew C{at} {offset}\n") }
+  var file = roster_text(word(@days), @offsets, plain_dates.text(@start))
   for shift, asked in @asked {
     match asked {
       :daily(need) => file.add("need {letter(shift)} {need}\n")

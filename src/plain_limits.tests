@@ -2,6 +2,7 @@
 // program.
 import ./cycle { Cycle }
 import ./rests { Hours }
+import ./sample_rosters { roster_text }
 import ./samples { word }
 
 pub type RestLimit = Int where 0 <= it <= 4 * 1440
@@ -13,7 +14,7 @@ pub data Office { cycle: Cycle, shifts: [Hours; 3], min_rest: RestLimit, max_run
 fn clock(minute: Int) -> Text { "{(minute / 60).zero_pad(2)}:{(minute % 60).zero_pad(2)}" }
 
 pub fn Office.file(self) -> Text {
-  var file = "pattern {word(@cycle.days)}\nstart 2027-01-04\ncrew A 3\n"
+  var file = roster_text(word(@cycle.days), offsets: [3])
   for at, shift in @shifts {
     file.add("shift {"ELN"[at..at + 1]} {clock(shift.start)}-{clock(shift.end)}\n")
   }

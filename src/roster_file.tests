@@ -53,8 +53,8 @@ const full = """
 
 test "times and limits are read in minutes, and an unused shift needs no times" {
   (_, rules) = parse_with_rules(full)
-  expect rules.times[:late] == rests.Hours { start: 945, end: 0 }
-  expect rules.times[:night] == rests.Hours { start: 1320, end: 390 }
+  expect rules.times[:late] == Hours { start: 945, end: 0 }
+  expect rules.times[:night] == Hours { start: 1320, end: 390 }
   expect (rules.min_rest, rules.max_run) == (690, 6)
 }
 

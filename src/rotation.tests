@@ -1,5 +1,5 @@
 import ./pattern { parse }
-import ./samples { all_cycles }
+import ./samples { all_cycles, word }
 
 test "one rotation is recognized from another starting point" {
   office = parse("(2E 2L 2N 4R)x3 5E 2R")
@@ -35,13 +35,13 @@ test "every pair of short cycles compares as their calendars do" {
 
 test "the standard form is the shortest cycle, from its alphabetically first day" {
   for cycle in all_cycles(7) {
-    word = cycle.days.map(duty => duty.symbol()).join("")
-    turns = List.filled_by(word.size, day => "{word[day..]}{word[..day]}")
+    given = word(cycle.days)
+    turns = List.filled_by(given.size, day => "{given[day..]}{given[..day]}")
     first = turns.sorted()[0]
     period = Set.of(turns).size
 
     standard = standardize(cycle)
-    expect standard.cycle.spelled_out().replace(" ", "") == first[..period]
+    expect word(standard.cycle.days) == first[..period]
     expect turns.find(first) == standard.skipped
   }
 }

@@ -1,5 +1,5 @@
 import ./pattern { parse }
-import ./samples { all_cycles }
+import ./samples { all_cycles, word }
 
 test "a run of exactly the limit is allowed, whatever its shifts" {
   expect long_runs(parse("R 2E 2L 2N R"), 6) == :found([])
@@ -17,7 +17,7 @@ test "long runs are those that start in the middle one of three turns" {
   for cycle in all_cycles(6).filter(cycle => cycle.days.has(:rest)) {
     size = cycle.days.size
     var expected = List<Run>(), day = -size
-    for work in cycle.spelled_out().replace(" ", "").repeat(3).split('R') {
+    for work in word(cycle.days).repeat(3).split('R') {
       if 0 <= day < size and work.size > maximum {
         expected.push(Run { first_day: day, days: work.size })
       }

@@ -19,6 +19,13 @@ pub const usual_rules = """
   max-run 6
   """
 
+// Returns a roster that has a crew for each offset, named from C0 on.
+pub fn roster_text(pattern: Str, offsets: [Int], start: Str = "2027-01-04") -> Text {
+  var text = "pattern {pattern}\nstart {start}\n"
+  for at, offset in offsets { text.add("crew C{at} {offset}\n") }
+  text
+}
+
 // With its offsets two days apart, the yard has a crew on every shift.
 pub fn yard(offsets: [Int; 4], names: [Str; 4] = ["Alpha", "Bravo", "Cedar", "Delta"]) -> Text {
   """

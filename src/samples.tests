@@ -1,4 +1,4 @@
-// Inputs that several modules' tests share.
+// Inputs and helpers that several modules' tests share.
 import ./cycle { Cycle, Duty }
 
 // Returns every cycle of 1 to `longest` days.
@@ -16,7 +16,11 @@ pub fn all_cycles(longest: Int) -> List<Cycle> {
 }
 
 // Returns a letter for each day, as in EELR.
-pub fn word(days: [Duty]) -> Text { days.map(duty => duty.symbol()).join("") }
+pub fn word(days: [Duty]) -> Text {
+  var letters = ""
+  for duty in days { letters.push(duty.letter) }
+  letters
+}
 
 // Returns the choice that a drawn number stands for, however large it is.
 pub fn choice(choices: [Text], number: Int) -> Text { choices[number % choices.size] }

@@ -1,6 +1,7 @@
 import ./cycle { Duty }
 import ./plain_cover { Asked, Depot }
 import ./roster_file
+import ./sample_rosters { roster_text }
 
 type CycleDays = Int where 1 <= it <= 7
 type CrewCount = Int where 1 <= it <= 4
@@ -46,8 +47,7 @@ test "many crews on a short cycle get the model's offsets too" (
 
 // Returns a roster whose crews, from C0 on, all have offset 0.
 fn crowd(pattern: Str, crews: Size, needs: Str = "need E 1") -> Roster {
-  lines = List.filled_by(crews, at => "crew C{at} 0\n").join("")
-  roster_file.parse("pattern {pattern}\nstart 2027-01-04\n{lines}{needs}")
+  roster_file.parse(roster_text(pattern, List.filled(crews, 0)) + needs)
 }
 
 test "a cycle may have 100 days but no more, whoever is kept" {

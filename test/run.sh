@@ -57,13 +57,13 @@ expect_text out '7 days of work from day 3652423 to day 4 of the next cycle'
 expect_text out 'Fri 9999-12-31'
 
 # The longest span has a gap on nearly every day. With needs by weekday, one a day shorter is too long.
-{ cat roster; echo 'need N 1'; } > needy
-expect_exit 1 "$PROGRAM" check needy
+{ cat roster; echo 'need N 1'; } > short_of_nights
+expect_exit 1 "$PROGRAM" check short_of_nights
 tail -n 2 out > last
 expect_text last 'Short cover: Fri 9999-12-31 has 0 on N and needs 1.'
 expect_text last 'cover for 3,652,425 days'
 
-sed 's/ 8R / 7R /; s/^need.*/need N 1 Sun/' needy > weekly
+sed 's/ 8R / 7R /; s/^need.*/need N 1 Sun/' short_of_nights > weekly
 expect_exit 2 "$PROGRAM" check weekly
 expect_text err 'cover for 25,566,968 days'
 [ ! -s out ]
@@ -109,11 +109,11 @@ expect_staggered 'E 9R' 'E 1' '0 1 2 3 4 5 6 7 8 9'
 expect_staggered '20E 80R' 'E 1 Mon-Fri' '0 20 40 60 80'
 
 # There's no limit on the crews that are kept, or on those of a one-day cycle.
-{ cat crowd; echo 'crew Free 0'; echo 'need E 999'; } > needy
-expect_exit 0 timeout 60 "$PROGRAM" stagger needy $(seq 20000 | sed 's/^/--keep=c/')
-cmp out needy
-expect_exit 0 timeout 60 "$PROGRAM" stagger needy --keep 1-20000
-cmp out needy
+{ cat crowd; echo 'crew Free 0'; echo 'need E 999'; } > one_free
+expect_exit 0 timeout 60 "$PROGRAM" stagger one_free $(seq 20000 | sed 's/^/--keep=c/')
+cmp out one_free
+expect_exit 0 timeout 60 "$PROGRAM" stagger one_free --keep 1-20000
+cmp out one_free
 
 { echo 'pattern E'; echo 'start 2027-01-04'; echo 'need L 2'; seq 200000 | sed 's/.*/crew C& &/'; } > daily
 expect_exit 1 timeout 60 "$PROGRAM" stagger daily

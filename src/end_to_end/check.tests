@@ -5,11 +5,11 @@ import ../main { check_roster, printed, refused, with_tool }
 import ../plain_cover { Asked, Depot }
 import ../plain_dates { DrawnDate }
 import ../plain_limits { Office }
-import ../sample_rosters { three_crews, usual_rules, with_min_rest }
+import ../sample_rosters { roster_text, three_crews, usual_rules, with_min_rest }
 
 // Rests and runs
 
-fn one_crew(pattern_text: Str) -> Text { "pattern {pattern_text}\nstart 2027-01-04\ncrew A 0" }
+fn one_crew(pattern: Str) -> Text { roster_text(pattern, offsets: [0]) }
 
 // L ends after midnight, and N ends after the next day's E starts.
 const late_rules = """
