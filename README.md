@@ -1,12 +1,88 @@
 # rota
 
-Expands, checks, compares and staggers the repeating shift patterns of train crews. Build it with
-`stet release -o out/rota`, and put out/ on your PATH.
+`rota` is a command for the rostering office of a railway, where train crews all work one repeating
+pattern of shifts, each from a different starting point. It checks that the pattern gives enough
+rest and that every shift has enough crews, finds the starting points that cover the work best, and
+prints each crew's calendar. It can also tell you whether two patterns are really the same rotation.
+
+## Getting started
+
+Build it with `stet release -o out/rota`, and put out/ on your PATH.
+
+**Write a roster.** In this one, four crews each work two early shifts, two lates and two nights,
+and then rest for two days. The number after a crew's name is its offset, which is how many days
+into the pattern it is on the start date. Every shift needs one crew. A crew must have 11 hours of
+rest between shifts, and may work at most six days in a row.
+
+    $ cat > yard.rota <<END
+    pattern 2E 2L 2N 2R
+    start 2027-01-04
+    crew Alpha 0
+    crew Bravo 1
+    crew Cedar -3
+    crew Delta 3
+    need E 1
+    need L 1
+    need N 1
+    shift E 06:00-14:00
+    shift L 14:00-22:00
+    shift N 22:00-06:00
+    min-rest 11h
+    max-run 6
+    END
+
+**Check it.** The crews get enough rest, but three shifts have nobody on them.
+
+    $ rota check yard.rota
+    Short cover: Wed 2027-01-06 has 0 on E and needs 1.
+    Short cover: Fri 2027-01-08 has 0 on L and needs 1.
+    Short cover: Sun 2027-01-10 has 0 on N and needs 1.
+    3 problems in 8 days (rests of at least 660 minutes, runs of at most 6 days, cover for 8 days).
+
+**Stagger it** to get the best offsets, and check the result. Here it's enough to move one crew.
+
+    $ rota stagger yard.rota > staggered.rota
+    $ diff yard.rota staggered.rota
+    3c3
+    < crew Alpha 0
+    ---
+    > crew Alpha 7
+    $ rota check staggered.rota
+    0 problems in 8 days (rests of at least 660 minutes, runs of at most 6 days, cover for 8 days).
+
+**Print a calendar.** Each day now has a crew on every shift.
+
+    $ rota calendar staggered.rota
+    Date            Alpha  Bravo  Cedar  Delta
+    Mon 2027-01-04  R      E      N      L
+    Tue 2027-01-05  E      L      R      N
+    Wed 2027-01-06  E      L      R      N
+    Thu 2027-01-07  L      N      E      R
+    Fri 2027-01-08  L      N      E      R
+    Sat 2027-01-09  N      R      L      E
+    Sun 2027-01-10  N      R      L      E
+    Mon 2027-01-11  R      E      N      L
+
+## Before you rely on it
+
+- **Run `check` after `stagger`.** `stagger` ignores rests and runs, so it can exit with 0 for a
+  roster that breaks your limits.
+- **A moved crew's changeover from its old calendar isn't checked.** Its last old shift and its
+  first new one may be too close, or make too long a run, even though `check` passes both rosters.
+- **`check` doesn't allow for the clocks changing** in spring and autumn. Every day has 24 hours, so
+  a rest over the spring change is really an hour shorter than it counts.
+- **Any rest day ends a run of work,** even if a night shift spills into it. So `6N R` passes
+  `max-run 6`, though the crew may work for part of every day.
+- **Take care with a night shift that starts after midnight.** `shift N 00:30-08:30` means that
+  day's early hours, and not the following night. If you meant the following night, `check` will
+  count 24 hours too much rest after the last N.
+- **If your crews have numbers for names, you may not be able to pick them by their places** in the
+  roster. See [Numbered crews](#numbered-crews).
 
 ## Patterns
 
 A pattern counts early (E), late (L), night (N) and rest (R) days. `(…)x3` repeats a group, and
-groups may nest.
+groups may nest. The days that it stands for are its cycle.
 
     $ rota expand '(2E N)x2 3R'
     E E N E E N R R R
@@ -25,33 +101,73 @@ takes only seconds.
 
 ## Rosters
 
-The other commands read a file such as [examples/depot.rota](examples/depot.rota), or standard input
-for `-`. Its lines may be in any order, and `#` begins a comment.
+The other commands read a roster from a file, or from standard input if you give `-`. Its lines may
+be in any order, and `#` begins a comment. [examples/yard.rota](examples/yard.rota) is the roster
+above, and [examples/depot.rota](examples/depot.rota) has a longer pattern.
 
 | Line | Meaning |
 |-|-|
 | `pattern 2E 2L 2N 4R` | The rotation. |
 | `start 2027-01-04` | The date on which a crew with offset 0 works day 1. |
-| `crew Bravo 8` | A one-word name and an offset. Bravo is 8 days ahead, so it works day 9 on the start date. A negative offset puts a crew behind. |
+| `crew Bravo 8` | A one-word name and an offset. Bravo is 8 days ahead, so it works day 9 on the start date. A negative offset puts a crew behind, so write -7 for one that starts 7 days later. |
 | `need E 2 Mon-Fri` | The fewest crews, from 0 to 999, that E, L or N needs. Any further words are days or ranges, such as `Sun` or `Sat-Mon`, and with none it's every day. A weekday can't be given twice for one shift, and needs 0 if it isn't given. |
 | `shift N 22:00-06:00` | A shift starts on its own day, and ends on the next if its end isn't after its start. An end may be 24:00. |
 | `min-rest 11h` | The least rest allowed between shifts, as `11h`, `11h30m` or `690m`. Any other form, such as `11.30h` or `11H`, is refused. |
-| `max-run 6` | The most working days allowed in a row. Any R ends a run, even if a night shift spills into it, so `6N R` passes. |
+| `max-run 6` | The most working days allowed in a row. |
 
-Only `check` needs the last three, with a `shift` line for each shift that the pattern uses. It goes
-by the clock times as written, and doesn't allow for the clocks changing in spring and autumn.
+The `need` lines are optional, except for `stagger`. Only `check` needs `min-rest`, `max-run` and a
+`shift` line for each shift that the pattern uses.
 
-**Two names are the same crew,** both in a roster and for `--crew` and `--keep`, if they differ only in:
-- case, how an accent is encoded, or no-break spaces around them;
-- the kind of i, since `i`, `I`, `ı` and `İ` are one letter, however the dot is encoded;
-- the invisible characters U+00AD, U+200B, U+200C, U+200D, U+2060 and U+FEFF, wherever they are.
+## Checking
 
-Accents matter, and a Latin and a Cyrillic A differ. A crew that's given twice is refused, and so is
-a name with a control character. Names are always printed and rewritten as you wrote them.
+`check` finds short rests and long runs. Every crew works the whole cycle, so each meets them all.
 
-**Take care with a night shift that starts after midnight.** `shift N 00:30-08:30` means that day's
-early hours, and not the following night. If you meant the following night, `check` will count 24
-hours too much rest after the last N.
+    $ rota check examples/depot.rota
+    0 problems in 37 days (rests of at least 660 minutes, runs of at most 6 days).
+
+    $ sed 's/^pattern.*/pattern 4E 2R 3L/' examples/depot.rota | rota check -
+    Short rest: 480 minutes between L on day 9 and E on day 1 of the next cycle.
+    Long run: 7 days of work from day 7 to day 4 of the next cycle.
+    2 problems in 9 days (rests of at least 660 minutes, runs of at most 6 days).
+
+If a roster has any `need` line, `check` also lists its gaps, as it did for the yard. A gap is a date
+and shift with fewer crews than it needs.
+
+It examines a span from the start date, after which everything repeats. That's one cycle as written,
+or if a need differs by weekday, the fewest days that make both whole cycles and whole weeks. A span
+that would pass 9999-12-31 is refused.
+
+## Staggering
+
+`stagger` prints the roster with the best offsets, and all its other text as written. It needs a
+`need` line, but no times or limits. Save its output under a new name.
+
+The best offsets have the least shortfall, which is the number of crews missing, summed over the
+span's gaps. Ties go to the fewest crews moved, and then to the smallest offset for the first crew,
+the second and so on, each taken from 0 to one less than the cycle's length.
+
+`--keep` forbids moving the crews that you [pick](#picking-crews).
+
+    $ rota stagger examples/yard.rota --keep Alpha | grep '^crew'
+    crew Alpha 0
+    crew Bravo 2
+    crew Cedar 4
+    crew Delta 6
+
+If no offsets close every gap, it still prints the best roster, says `the least shortfall is 14` or
+the like on standard error, and exits with 1. That's so for the depot with a crew needed on every
+shift: its five crews work only 30 lates and 30 nights in 37 days.
+
+`stagger` never guesses, so it refuses:
+- a cycle of over 100 days;
+- over 10,000,000,000 choices, which is the cycle's length to the power of the number of crews that
+  may move. That allows five crews on up to 100 days, six on 46, seven on 26 or eight on 17. Use
+  `--keep` for the rest.
+
+Depending on the machine, a release takes up to 2 seconds for six crews on 42 days, 2 to 6 seconds
+for five on 84, and 4 to 15 seconds for five on 100.
+
+## Calendars and counts
 
 `calendar` shows who works what, and `cover` counts the crews on each shift. Both show one cycle
 from the start date, unless you give `--from` or `--days`. If either is repeated, the last counts.
@@ -67,8 +183,11 @@ from the start date, unless you give `--from` or `--days`. If either is repeated
     Tue 2027-01-05      2     0      1     2
     Wed 2027-01-06      2     1      0     2
 
+## Picking crews
+
 `calendar --crew` shows just the crews that you pick, once each, in the order first picked and headed
-by their names as the roster spells them. Repeat the option to mix any of these:
+by their names as the roster spells them. `stagger --keep` picks crews in the same way. Repeat either
+option to mix any of these:
 
 | Value | Picks |
 |-|-|
@@ -82,24 +201,28 @@ by their names as the roster spells them. Repeat the option to mix any of these:
     Tue 2027-01-05  R      N      E     E
 
 Place 0, a place past the last crew, a range that has either as an end or runs backwards, and an
-unknown name are all refused. The first wrong value is reported, and no calendar is printed.
+unknown name are all refused. The first wrong value is reported, and nothing else is printed.
 
-**If your crews have numbers for names, you may not be able to use places.** A roster goes by names
-only if any crew's name is also a place or a range in it that picks anything but just that crew.
-There, every value is a name. So with crews named `2`, `3`, `4` and `5`, `2` picks the crew named 2,
-while `1`, `02` and `2-3` are refused. Places still work for crews named `1`, `2` and `3` in that
-order, or `101`, `102` and `103`. What's ignored in comparing names is ignored here too, so `2` with a
-zero-width space clashes just as `2` does.
+### Numbered crews
 
-`check` finds short rests and long runs. Every crew works the whole cycle, so each meets them all.
+A roster goes by names only if any crew's name is also a place or a range in it that picks anything
+but just that crew. There, every value is a name. So with crews named `2`, `3`, `4` and `5`, `2`
+picks the crew named 2, while `1`, `02` and `2-3` are refused. Places still work for crews named `1`,
+`2` and `3` in that order, or `101`, `102` and `103`.
 
-    $ rota check examples/depot.rota
-    0 problems in 37 days (rests of at least 660 minutes, runs of at most 6 days).
+### When two names are the same
 
-    $ sed 's/^pattern.*/pattern 4E 2R 3L/' examples/depot.rota | rota check -
-    Short rest: 480 minutes between L on day 9 and E on day 1 of the next cycle.
-    Long run: 7 days of work from day 7 to day 4 of the next cycle.
-    2 problems in 9 days (rests of at least 660 minutes, runs of at most 6 days).
+Two names are the same crew, both in a roster and for `--crew` and `--keep`, if they differ only in:
+- case, how an accent is encoded, or no-break spaces around them;
+- the kind of i, since `i`, `I`, `ı` and `İ` are one letter, however the dot is encoded;
+- the invisible characters U+00AD, U+200B, U+200C, U+200D, U+2060 and U+FEFF, wherever they are.
+
+Accents matter, and a Latin and a Cyrillic A differ. A crew that's given twice is refused, and so is
+a name with a control character. Names are always printed and rewritten as you wrote them.
+What's ignored here doesn't hide a clash with a place, so `2` with a zero-width space clashes just as
+`2` does.
+
+## Moving to the standard pattern
 
 `rewrite` prints the roster with its standard pattern, and with offsets that keep everyone's calendar
 as it was. It doesn't change the file, so save its output under a new name.
@@ -111,64 +234,6 @@ as it was. It doesn't change the file, so save its output under a new name.
 
     crew Alpha 7
     crew Bravo 15
-
-## Gaps and staggering
-
-If a roster has any `need` line, `check` also lists its gaps: each date and shift with fewer crews
-than it needs. [examples/yard.rota](examples/yard.rota) needs a crew on every shift.
-
-    $ rota check examples/yard.rota
-    Short cover: Wed 2027-01-06 has 0 on E and needs 1.
-    Short cover: Fri 2027-01-08 has 0 on L and needs 1.
-    Short cover: Sun 2027-01-10 has 0 on N and needs 1.
-    3 problems in 8 days (rests of at least 660 minutes, runs of at most 6 days, cover for 8 days).
-
-It examines a span from the start date, after which everything repeats. That's one cycle as written,
-or if a need differs by weekday, the fewest days that make both whole cycles and whole weeks. A span
-that would pass 9999-12-31 is refused.
-
-`stagger` prints the roster with the best offsets, and all its other text as written. It needs a
-`need` line, but no times or limits. Save its output under a new name.
-
-    $ rota stagger examples/yard.rota > staggered.rota
-    $ diff examples/yard.rota staggered.rota
-    5c5
-    < crew Alpha 0
-    ---
-    > crew Alpha 7
-    $ rota check staggered.rota
-    0 problems in 8 days (rests of at least 660 minutes, runs of at most 6 days, cover for 8 days).
-
-The best offsets have the least shortfall, which is the number of crews missing, summed over the
-span's gaps. Ties go to the fewest crews moved, and then to the smallest offset for the first crew,
-the second and so on, each taken from 0 to one less than the cycle's length. `--keep` forbids
-moving a crew, and may be repeated. It takes a name, a place or a range, as `--crew` does, so
-`--keep 1-7` keeps the first seven.
-
-    $ rota stagger examples/yard.rota --keep Alpha | grep '^crew'
-    crew Alpha 0
-    crew Bravo 2
-    crew Cedar 4
-    crew Delta 6
-
-If no offsets close every gap, it still prints the best roster, says `the least shortfall is 14` or
-the like on standard error, and exits with 1. That's so for the depot with a crew needed on every
-shift: its five crews work only 30 lates and 30 nights in 37 days.
-
-**Run `check` on the result.** `stagger` ignores rests and runs, so it can exit with 0 for a roster
-that breaks your limits.
-
-**A moved crew's changeover from its old calendar isn't checked.** Its last old shift and its first
-new one may be too close, or make too long a run, even though `check` passes both rosters.
-
-`stagger` never guesses, so it refuses:
-- a cycle of over 100 days;
-- over 10,000,000,000 choices, which is the cycle's length to the power of the number of crews that
-  may move. That allows five crews on up to 100 days, six on 46, seven on 26 or eight on 17. Use
-  `--keep` for the rest.
-
-Depending on the machine, a release takes up to 2 seconds for six crews on 42 days, 2 to 6 seconds
-for five on 84, and 4 to 15 seconds for five on 100.
 
 ## Exit codes
 
