@@ -244,80 +244,45 @@ A reader that stops early, such as `head`, ends the program with 141 and no mess
 
 ## What's proved
 
-These hold for every input, whenever the program gives an answer.
-The proofs cover working an answer out. **Reading the command line and the
-roster file, and printing the answer or a refusal's message, are only tested,** except where this
-section says otherwise.
+These are proved for every input, whenever the program gives an answer. They cover working that
+answer out from the roster as it was read.
 
-1. **Patterns.** A pattern expands to exactly the days that the grammar in
-   [src/notation.stet](src/notation.stet) gives it. It's refused exactly when it breaks that grammar
-   or is longer than 3,652,425 days, and reading it never crashes or hangs.
-2. **Rests.** Every short rest in the cycle is found, once, in order and with the right minutes, even
-   past midnight or across the join. No other rest is called short. A roster is only checked if it
-   has times for every shift that it uses.
-3. **Runs.** Every long run in the cycle is found, once, in order and at its full length, and no
-   other run is called long. Work is called endless exactly when there's no rest day. `check` exits
-   with 0 if the limits and needs that it read are kept on every day, past or future, and with 1 if
-   they aren't.
-4. **Rewriting.** The standard cycle and its adjusted offsets give each crew the same duty as before,
-   on every day. Each offset is from 0 to one less than that cycle's length.
-5. **Comparing.** `same` exits with 0 exactly when one pattern gives the other's calendar from some
-   starting point, and exactly then the two have the same standard cycle. That cycle is the rotation
-   written out once, from its alphabetically first day. The starting day that `same` or `standard`
-   finds is the earliest that fits, and is within the first pattern given. Groups are found from left
-   to right, each saving as many items as it can, where `2E` is one item. That the standard pattern
-   is written with those groups is only tested.
-6. **Counts.** Each day's counts match the crews' own duties, and add up to the number of crews.
-   Working out which day a date is, for `calendar` and `cover`, is only tested.
-7. **Rest limits.** The value of `min-rest` is read as exactly 60 times its hours plus its minutes.
-   It's refused exactly when it isn't in the form `11h`, `11h30m` or `690m`, or comes to more than
-   2^63 - 1 minutes. Finding that value in the file and passing it on to the check are only tested.
-8. **Picked crews.** The crews chosen for a calendar are just those picked, once each and in the
-   order first picked, with the roster's own names and offsets. With no `--crew`, all are chosen.
-   A place or a range is read as just the numbers that it spells. A value is refused exactly when
-   it isn't a crew's name, and the roster either has no such places or goes by names only.
-9. **Saved standard patterns.** Nothing is proved of later versions. That saved patterns don't
-   change is only tested.
-10. **Gaps.** The span has the length given above. Every gap in it is found, and no other, once and in
-    order, with the right numbers of crews on duty and needed. There are none exactly when no date,
-    past or future, is short.
-11. **Best offsets.** Of all the offsets that leave the kept crews alone, `stagger` chooses those
-    with the least shortfall, breaks ties as described above, and works out that shortfall correctly.
-    Once the roster is written, it exits with 0 if no date is ever short, and otherwise with 1. A
-    roster is too large to stagger exactly when it's over one of the two limits, and a refusal prints
-    no roster.
-12. **Staggering.** The cycle, start date, needs and names stay as they were. `--keep` reads and
-    refuses values just as `--crew` does, and the kept crews are just those picked. They keep their
-    offsets, and any other crew either keeps its offset or moves to a different day of the cycle.
-13. **Places and names.** Picking crews by place or range gives the same crews, in the same order, as
-    picking them by name. Unless the roster goes by names only, a place or a range leaves out no crew
-    at those places. That the printed answers are then the same is only tested.
-14. **Numbered crews.** A crew's name is always accepted, and picks just that crew. If any name
-    clashes with the places, only names are accepted, and only the crews named are picked. This and
-    13 rely on no two crews having the same name, which is only tested.
-15. **Lost output.** A command only exits with 0 or 1 if the system says, after its last line, that
-    all its output was written. If the system says that it wasn't, the exit code is 101, or 141 if
-    the reader stopped. The message, what happens on a real full disk or pipe, and the same rule for
-    `--help` are only tested.
+- **Patterns.** A pattern expands to exactly the days that [its grammar](src/notation.stet) gives
+  it. It's refused exactly when it breaks that grammar or has over 3,652,425 days.
+- **Rotations.** Two patterns are called the same exactly when one is the other from some starting
+  point, and exactly then they have the same standard pattern. The offsets that go with the standard
+  pattern change nobody's calendar.
+- **Checking.** Every short rest and long run in the cycle, and every gap in the span, is found once
+  and with the right numbers, and nothing else is. That includes those that cross from the cycle's
+  end to its beginning. A roster passes exactly when its limits and needs are kept on every day,
+  past or future. The value of `min-rest` is read as exactly the minutes that it spells.
+- **Staggering.** Only offsets change, and never a kept crew's. No other such offsets have less
+  shortfall, and ties are broken as described above.
+- **Counts.** Each day, every crew is counted once, on its own shift.
+- **Picking crews.** You get just the crews that you picked, once each. As long as no two crews have
+  the same name, a name picks just its crew, and a place picks the same crew as its name would. If a
+  name clashes with the places, only names are accepted.
+- **Lost output.** A command exits with 0 or 1 only if the system says that all its output was
+  written.
 
-**Checked on every run,** before anything is printed. If either check failed, the program would stop
-with a panic.
-- A standard pattern, as it's written, expands to the days that it was made from.
-- The very text that `rewrite` or `stagger` prints reads back with the right cycle, start date,
-  needs, names and offsets. The same reader is used both times, so this wouldn't notice a line that
-  it misreads.
+Two more rules are checked on every run, and the program would stop before printing if either
+failed. A standard pattern has to expand to the days that it was made from. The text that `rewrite`
+or `stagger` prints has to read back with the intended cycle, start date, needs, names and offsets.
 
-**Only tested:**
-- Reading a roster, apart from its pattern and the value of `min-rest`. That includes the shift
-  times, the needs, the crews' order, when two names are the same, and refusing a name given twice.
-- Passing each command its arguments, and passing on its exit code.
-- What's printed, apart from the two checks above: that every answer that was found gets its line,
-  and the dates, numbers, words and layout of those lines. That goes for messages too, including
-  which mistake is reported, where it is, and `stagger`'s shortfall.
-- That `rewrite` and `stagger` keep the file's other text, including the shift times, the limits and
-  how an offset that `stagger` doesn't move is written.
-- Speed, and that the rest of the program finishes without crashing.
+## What's only tested
 
-On generated input, the tests compare what `same`, `standard` and `check` print, and the offsets that
-`stagger` chooses, with plain models. They compare `calendar` and `cover` with each other and with a
-separate calendar, on dates from the year 0 to 9999.
+- Reading the command line and a roster's lines is only tested. That includes finding the pattern
+  and the value of `min-rest`, deciding when two names are the same, and refusing a name that's
+  given twice.
+- So is printing the answers, the messages and `--help`, and passing on each command's exit code.
+  That includes which day of the cycle a date is in `calendar` and `cover`, and what happens on a
+  real full disk or pipe.
+- Only tests show that `rewrite` and `stagger` keep the rest of your file as you wrote it, including
+  its shift times and limits.
+- Only tests show that a standard pattern is written with the right groups, and that one you've
+  saved stays the same in later versions.
+- Speed is only tested, and so is finishing without a crash, except in reading a pattern.
+
+The tests include generated patterns and rosters, whose answers are compared with those of slow,
+plain models. To run the proofs and the tests, use `stet prove --thorough` and
+`stet test --thorough --scripts`.
